@@ -4,4 +4,11 @@ import json { Json }
 pub type Ball = white | red | blue | green
 Ball is Json
 
-pub type Event = collision(Ball, Ball) | cushion(Ball) | pocketing(Ball)
+pub type Event = collision(striker: Ball, struck: Ball) | cushion(Ball) | pocketing(Ball)
+
+pub fn Event.involves(self, ball: Ball) -> Bool {
+  match self {
+    :collision(striker, struck) => ball == striker or ball == struck
+    :cushion(only) | :pocketing(only) => ball == only
+  }
+}

@@ -1,0 +1,50 @@
+// The record of a shot. The drawing and the judge both read it, so they can't tell two stories.
+//
+// Its clock is "progress", which is 0 at the stroke and 1 when the balls stop. The cloth slows
+// every ball in proportion to its speed, so by that clock each one rolls at a steady pace between
+// events.
+import ./events { Ball, Event }
+import ./vector { Vector }
+
+pub data Body { position: Vector, velocity: Vector = Vector {}, is_pocketed: Bool = false }
+
+// Every ball at one moment, in the order of `Ball.all`.
+pub data Frame { progress: F64, bodies: List<Body> }
+
+pub fn Frame.body(self, ball: Ball) -> Body { @bodies[Int(ball)] }
+
+pub fn Frame.roll_to(edit self, progress: F64) {
+  elapsed = progress - @progress
+  for edit body in @bodies { body.position += body.velocity * elapsed }
+  @progress = progress
+}
+
+// An event, and the table just after it.
+pub data Beat { event: Event, frame: Frame }
+
+pub data Replay { start: Frame, beats: List<Beat> }
+
+pub fn Replay.events(self) -> List<Event> { @beats.map(beat => beat.event) }
+
+// How many events have happened by this moment.
+pub fn Replay.count_by(self, progress: F64) -> Size {
+  @beats.count(beat => beat.frame.progress <= progress)
+}
+
+pub fn Replay.frame_at(self, progress: F64) -> Frame {
+  seen = @count_by(progress)
+  var frame = if seen == 0 { @start } else { @beats[seen - 1].frame }
+  frame.roll_to(progress)
+  frame
+}
+
+// The corners of the line that a ball has followed by this moment.
+pub fn Replay.path(self, ball: Ball, progress: F64) -> List<Vector> {
+  var corners: List<Vector> = [@start.body(ball).position]
+  for beat in @beats[..@count_by(progress)] {
+    if beat.event.involves(ball) { corners.push(beat.frame.body(ball).position) }
+  }
+
+  corners.push(@frame_at(progress).body(ball).position)
+  corners
+}
