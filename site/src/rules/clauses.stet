@@ -17,6 +17,7 @@ Clause is Json
 
 // A broken claim can't be written without the clause that broke it.
 pub type Verdict = upheld | broken(Clause)
+Verdict is Json
 
 // Whether this event is a step toward the feat.
 pub fn Feat.counts(self, event: Event) -> Bool {

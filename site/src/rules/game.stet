@@ -1,0 +1,126 @@
+// An evening with the crocodile. At each table the player builds a claim, shakes on it and shoots
+// once. A move that comes out of turn changes nothing.
+import json { Json }
+import ./belongings { Belonging }
+import ./clauses { Clause, Verdict, all_hold, judge }
+import ./offers { Price, offer }
+import ./physics
+import ./samples { layout_for, samples_for }
+import ./shot { Shot }
+
+pub const last_evening = 9999
+
+pub type Evening = Int where 1 <= it <= last_evening, "Choose a number from 1 to 9999."
+
+pub data Round { clauses: List<Clause>, price: Price, shot: Shot, verdict: Verdict }
+Round is Json
+
+pub fn Round.winnings(self) -> Price {
+  if @verdict == :upheld { @price } else { 0 }
+}
+
+pub type Stage = bargaining | aiming(price: Price) | judged
+Stage is Json
+
+pub type Game {
+  pub readonly evening: Evening,
+  pub readonly table_number: Int = 1,
+  pub readonly stage: Stage = :bargaining,
+  pub readonly clauses: List<Clause> = [],
+  pub readonly rounds: List<Round> = [],
+  pub readonly returned: List<Belonging> = [],
+  pub readonly teeth: Int = 0,
+}
+  // Each table gets exactly one shot.
+  claim @rounds.size == if @stage == :judged { @table_number } else { @table_number - 1 }
+  claim 1 <= @table_number <= tables_with(@returned)
+  claim @clauses.size <= clauses_with(@returned)
+  // Every tooth that was won is in the player's hand, or was spent on a belonging.
+  claim @teeth >= 0
+  claim @teeth + @returned.sum(thing => thing.ransom) == @rounds.sum(round => round.winnings())
+  // allow(slow-guard): There are only six belongings.
+  claim every thing in @returned { @returned.count(other => other == thing) <= 1 }
+
+Game is Json
+
+fn tables_with(returned: [Belonging]) -> Int {
+  if returned.has(:watch) { 10 } else { 8 }
+}
+
+fn clauses_with(returned: [Belonging]) -> Int {
+  if returned.has(:notebook) { 5 } else { 3 }
+}
+
+pub fn Game.new(evening: Evening) -> Game { Game { evening } }
+
+pub fn Game.table_count(self) -> Int { tables_with(@returned) }
+pub fn Game.clause_limit(self) -> Int { clauses_with(@returned) }
+pub fn Game.has(self, thing: Belonging) -> Bool { @returned.has(thing) }
+pub fn Game.is_won(self) -> Bool { Belonging.all.all(thing => @has(thing)) }
+pub fn Game.is_last_table(self) -> Bool { @table_number == @table_count() }
+pub fn Game.has_room(self) -> Bool { @stage == :bargaining and @clauses.size < @clause_limit() }
+pub fn Game.can_buy(self, thing: Belonging) -> Bool { not @has(thing) and thing.ransom <= @teeth }
+
+// This table's round, once its shot has been taken.
+pub fn Game.round(self) -> Round? {
+  if @stage == :judged { @rounds.last() } else { none }
+}
+
+pub fn Game.add_clause(edit self, clause: Clause) {
+  claim if old @stage != :bargaining { identical(self, old self) }
+
+  // The evening and the table stay as they were, and so the samples do too.
+  claim identical(self, Game { ..old self, clauses: @clauses })
+  claim every said in old @clauses { @clauses.has(said) }
+
+  if @has_room() and not @clauses.has(clause) { @clauses.push(clause) }
+}
+
+pub fn Game.remove_clause(edit self, clause: Clause) {
+  claim if old @stage != :bargaining { identical(self, old self) }
+
+  if @stage == :bargaining { @clauses.retain(said => said != clause) }
+}
+
+pub fn Game.shake(edit self) {
+  spec price = offer(old @clauses, samples_for(old @evening, old @table_number))
+  claim if old @stage == :bargaining and price > 0 {
+    @stage == :aiming(price)
+  } else {
+    identical(self, old self)
+  }
+
+  if @stage != :bargaining { return }
+  offered = offer(@clauses, samples_for(@evening, @table_number))
+  if offered > 0 { @stage = :aiming(offered) }
+}
+
+pub fn Game.shoot(edit self, shot: Shot) {
+  spec events = physics.play(layout_for(old @evening, old @table_number), shot).events()
+  claim if old @stage is :aiming(agreed) {
+    @teeth == old @teeth + (if all_hold(old @clauses, events) { agreed } else { 0 })
+      and @round()?.verdict == judge(old @clauses, events)
+  } else {
+    identical(self, old self)
+  }
+
+  :aiming(price) = @stage else return
+  replay = physics.play(layout_for(@evening, @table_number), shot)
+  round = Round { clauses: @clauses, price, shot, verdict: judge(@clauses, replay.events()) }
+  @teeth += round.winnings()
+  @rounds.push(round)
+  @stage = :judged
+}
+
+pub fn Game.next_table(edit self) {
+  if @stage != :judged or @is_last_table() { return }
+  @table_number += 1
+  @stage = :bargaining
+  @clauses.clear()
+}
+
+pub fn Game.buy(edit self, thing: Belonging) {
+  if not @can_buy(thing) { return }
+  @teeth -= thing.ransom
+  @returned.push(thing)
+}

@@ -1,0 +1,75 @@
+import ./clauses { Feat }
+
+const red_drops = Clause.happens(Feat { ball: :red, deed: :drops })
+const white_drops = Clause.happens(Feat { ball: :white, deed: :drops })
+
+const six_clauses: List<Clause> = [
+  red_drops,
+  white_drops,
+  :happens(Feat { ball: :blue, deed: :drops }),
+  :happens(Feat { ball: :green, deed: :drops }),
+  :happens(Feat { ball: :blue, deed: :touches_any }),
+  :happens(Feat { ball: :green, deed: :touches_any }),
+]
+
+// Claims that red will drop, and copies one of the crocodile's shots in which it did or didn't.
+fn play_table(edit game: Game, is_true: Bool) {
+  game.add_clause(red_drops)
+  game.shake()
+  samples = samples_for(game.evening, game.table_number)
+  sample =
+    samples.first_where(it => it.events.has(:pocketing(:red)) == is_true) else panic("no such shot")
+  game.shoot(sample.shot)
+}
+
+test "a true claim pays the agreed price, and a false one pays nothing" {
+  var game = Game(1)
+  price = offer([red_drops], samples_for(1, 1))
+  play_table(edit game, true)
+  expect game.teeth == price and price > 0
+  game.next_table()
+  play_table(edit game, false)
+  expect game.teeth == price and game.round()?.verdict == :broken(red_drops)
+}
+
+test "a claim can't be changed after the handshake, nor a shot taken twice" {
+  var game = Game(1)
+  game.add_clause(red_drops)
+  game.shake()
+  game.add_clause(white_drops)
+  game.remove_clause(red_drops)
+  expect game.clauses == [red_drops]
+  play_table(edit game, false)
+  play_table(edit game, true)
+  expect game.teeth == 0 and game.rounds.size == 1
+}
+
+test "there's no deal, shot or next table without a claim" {
+  var game = Game(1)
+  game.shake()
+  game.shoot(Shot { angle: 0, power: 20 })
+  game.next_table()
+  game.buy(:boot)
+  expect game == Game(1)
+}
+
+test "an evening has eight tables and three clauses, until the watch and the notebook are back" {
+  var game = Game(1)
+  for _ in 0..12 {
+    play_table(edit game, true)
+    game.next_table()
+  }
+
+  expect game.table_number == 8 and game.rounds.size == 8
+  teeth = game.teeth
+  game.buy(:watch)
+  game.buy(:watch)
+  expect game.teeth == teeth - 40 and game.table_count() == 10
+
+  game.next_table()
+  for clause in six_clauses { game.add_clause(clause) }
+  expect game.clauses == six_clauses[..3]
+  game.buy(:notebook)
+  for clause in six_clauses { game.add_clause(clause) }
+  expect game.clauses == six_clauses[..5]
+}
