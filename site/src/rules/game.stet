@@ -41,7 +41,7 @@ pub type Game {
   // allow(slow-guard): There are only six belongings.
   claim every thing in @returned { @returned.count(other => other == thing) <= 1 }
 
-Game is Json
+pub Game is Json
 
 fn tables_with(returned: [Belonging]) -> Int {
   if returned.has(:watch) { 10 } else { 8 }

@@ -1,0 +1,14 @@
+// The evening that's being played. It's saved at every move, so a reload never gives a second shot.
+import storage
+import ../rules/game { Game }
+import ../rules/samples { layout_for }
+
+live saved = storage.slot("game", Game(1))
+
+pub live game = @saved.value
+
+// These two are named so that what follows is worked out once a table, and not at every move.
+pub live evening = @game.evening
+pub live table_number = @game.table_number
+
+pub live layout = layout_for(@evening, @table_number)
