@@ -28,4 +28,27 @@ h1 em { color: var(--gold); }
 .blue { --ball: #4ea3ff; }
 .green { --ball: #5ed36a; }
 
-.page { max-width: 96rem; margin-inline: auto; padding: 0.75rem 1.5rem 1rem; background: none; }
+.page {
+  padding: 0.75rem 1.5rem 1rem;
+  background: none;
+  display: grid;
+  /* The table is as large as it can be while the whole scene fits the window's height. */
+  grid-template-columns: minmax(0, max(36rem, (100dvh - 12.5rem) * 1.36)) 24.5rem;
+  justify-content: center;
+  align-items: start;
+  gap: 0.4rem 1.5rem;
+}
+
+.page > header { grid-column: 1 / -1; }
+
+.paper {
+  --ink: #2b2415;
+  --faded-ink: #655838;
+  --rule: #d9c9a0;
+  background: var(--cream);
+  color: var(--ink);
+}
+
+.paper small, .hint { color: var(--faded-ink); font-size: 0.92rem; line-height: 1.3; }
+
+@keyframes pop { from { scale: 1.35; } }

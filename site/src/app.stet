@@ -1,8 +1,10 @@
 import ./views/billiards { Billiards }
+import ./views/slip { Slip }
 
 view Page() {
   <main class="page dark">
     <header><h1>"Tell the Crocodile " <em>"First"</em></h1></header>
     <Billiards/>
+    <Slip/>
   </main>
 }

@@ -19,6 +19,17 @@ Clause is Json
 pub type Verdict = upheld | broken(Clause)
 Verdict is Json
 
+pub fn feats_of(ball: Ball) -> List<Feat> {
+  var deeds: List<Deed> = [:touches_any]
+  for other in Ball.all {
+    if other != ball { deeds.push(:touches(other)) }
+  }
+
+  for count in 1..=4 { deeds.push(:cushions(count)) }
+  deeds.push(:drops)
+  deeds.map(deed => Feat { ball, deed })
+}
+
 // Whether this event is a step toward the feat.
 pub fn Feat.counts(self, event: Event) -> Bool {
   match @deed {

@@ -4,6 +4,8 @@ import json { Json }
 pub type Ball = white | red | blue | green
 Ball is Json
 
+pub fn Ball.initial(self) -> Text { @name.first_bytes(1).upper_ascii() }
+
 pub type Event = collision(striker: Ball, struck: Ball) | cushion(Ball) | pocketing(Ball)
 
 pub fn Event.involves(self, ball: Ball) -> Bool {

@@ -1,7 +1,9 @@
 // The evening that's being played. It's saved at every move, so a reload never gives a second shot.
 import storage
+import ../rules/clauses { Clause }
 import ../rules/game { Game }
-import ../rules/samples { layout_for }
+import ../rules/offers
+import ../rules/samples { layout_for, samples_for }
 
 live saved = storage.slot("game", Game(1))
 
@@ -12,3 +14,9 @@ pub live evening = @game.evening
 pub live table_number = @game.table_number
 
 pub live layout = layout_for(@evening, @table_number)
+pub live samples = samples_for(@evening, @table_number)
+pub live times_true = offers.times_true(@game.clauses, @samples)
+pub live offer = offers.offer(@game.clauses, @samples)
+
+pub fn add_clause(clause: Clause) { @saved.change(it => it.add_clause(clause)) }
+pub fn remove_clause(clause: Clause) { @saved.change(it => it.remove_clause(clause)) }

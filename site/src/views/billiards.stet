@@ -36,7 +36,7 @@ view BilliardBall(ball: Ball, at: Vector) {
     <circle class="paint" r={ball_radius}/>
     <circle r={ball_radius} fill="url(#shine)"/>
     if ball != :white {
-      <text y="5.5">{ball.name.first_bytes(1).upper_ascii()}</text>
+      <text y="5.5">{ball.initial()}</text>
     }
   </g>
 }

@@ -1,0 +1,52 @@
+import test_tabs { css, open_tab }
+import ./rules/samples { samples_for }
+
+with test_tabs
+
+test "the brief's claim can be built, and taken apart again" {
+  tab = open_tab("/")
+  tab.click("before…")
+  tab.click("Add")
+  tab.click("Ball: green")
+  tab.type("What it does", "moves")
+  tab.click("never happens")
+  tab.click("Add")
+  expect tab.texts(css(".clauses li"))
+    == ["Red hits two cushions before blue moves", "Nothing touches green"]
+  expect tab.is_disabled("Add")
+
+  tab.click("Remove: red hits two cushions before blue moves")
+  tab.reload()
+  expect tab.texts(css(".clauses li")) == ["Nothing touches green"]
+}
+
+test "the offer is the one that was promised, and comes from his samples" {
+  count = samples_for(1, 1).count(it => it.events.count(event => event == :cushion(:red)) >= 2)
+  price = (2 * (400 - count)).ceil_div(count + 8)
+
+  tab = open_tab("/")
+  expect tab.texts(css(".offer > *")) == ["True in 400 of his 400 shots", "0 teeth"]
+  expect tab.is_visible("Would raise his offer to {price} teeth.")
+  tab.click("Add")
+  expect tab.texts(css(".offer > *")) == ["True in {count} of his 400 shots", "{price} teeth"]
+}
+
+test "a ball can't be made to touch itself" {
+  tab = open_tab("/")
+  tab.type("What it does", "touches blue")
+  tab.click("Ball: blue")
+  expect tab.texts(css(".draft .sentence")) == ["Blue touches red"]
+  expect tab.value("What it does") == "touches red"
+}
+
+test "a full slip takes no more clauses until one is removed" {
+  tab = open_tab("/")
+  for ball in ["red", "blue", "green"] {
+    tab.click("Ball: {ball}")
+    tab.click("Add")
+  }
+
+  expect tab.count(css(".composer")) == 0
+  tab.click("Remove: blue hits at least two cushions")
+  expect tab.count(css(".composer")) == 1
+}

@@ -1,0 +1,25 @@
+.composer { display: grid; gap: 0.5rem; padding: 0.7rem; border-radius: 10px; background: #ebdfc0; }
+
+.picker, .draft { display: flex; align-items: center; gap: 0.45rem; }
+.picker select { flex: 1; min-width: 0; margin-left: 0.2rem; }
+.draft p { flex: 1; line-height: 1.25; }
+.draft small { display: block; }
+
+.segmented { display: flex; width: 100%; background: #ddcea6; }
+.segmented button { flex: auto; color: var(--ink); }
+
+.swatch {
+  flex: none;
+  width: 2rem;
+  height: 2rem;
+  border-radius: 50%;
+  background: radial-gradient(circle at 35% 28%, #fffa, #fff0 38%, #0004) var(--ball);
+  color: #000b;
+  font: bold 0.8rem/1 sans-serif;
+  text-align: center;
+  transition: scale 0.15s;
+}
+
+.swatch[aria-pressed="false"] { scale: 0.85; }
+.swatch[aria-pressed="true"] { box-shadow: 0 0 0 2px #ebdfc0, 0 0 0 4px var(--ink); }
+.swatch:hover { scale: 1; }

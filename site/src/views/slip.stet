@@ -1,0 +1,48 @@
+// The slip of paper that the claim is written on, with the controls for the present stage.
+import icons { Icon }
+import ../rules/clauses { Clause }
+import ../rules/samples { sample_count }
+import ../rules/wording { clause_text, teeth_text }
+import ../state/session
+import ./composer { Composer }
+import ./sentence { Sentence }
+
+pub view Slip() {
+  <section class="paper light slip" aria-label="Your claim" tabindex="-1">
+    <h2>"On my next shot…"</h2>
+    <ol class="clauses">
+      for clause in session.game.clauses key clause_text(clause) { <ClauseRow clause={clause}/> }
+    </ol>
+    <Bargaining/>
+  </section>
+}
+
+view ClauseRow(clause: Clause) {
+  <li>
+    <p><Sentence text={clause_text(clause)}/></p>
+    <button
+      class="ghost icon small"
+      aria-label="Remove: {clause_text(clause)}"
+      on.click={session.remove_clause(clause)}
+    >
+      <Icon name={icons.x}/>
+    </button>
+  </li>
+}
+
+view Bargaining() {
+  if session.game.clauses.is_empty() {
+    <p class="hint">
+      "Add up to {session.game.clause_limit()} clauses. Every one has to come true."
+    </p>
+  }
+  if session.game.has_room() {
+    <Composer/>
+  } else {
+    <p class="hint">"The slip is full. Remove a clause to try another."</p>
+  }
+  <p class="offer">
+    <span>"True in {session.times_true} of his {sample_count} shots"</span>
+    <strong key={session.offer}>{teeth_text(session.offer)}</strong>
+  </p>
+}
