@@ -19,6 +19,7 @@ body {
   background: radial-gradient(70rem 42rem at 36% 34%, #1f4a42, transparent) var(--night);
 }
 
+p, h1, h2, ol, ul, li { margin: 0; }
 h1 { color: var(--cream); font-size: clamp(1.3rem, 5vw, 1.9rem); letter-spacing: 0; }
 h1 em { color: var(--gold); }
 
@@ -45,10 +46,13 @@ h1 em { color: var(--gold); }
   --ink: #2b2415;
   --faded-ink: #655838;
   --rule: #d9c9a0;
+  --secondary: #d8c592;
   background: var(--cream);
   color: var(--ink);
 }
 
 .paper small, .hint { color: var(--faded-ink); font-size: 0.92rem; line-height: 1.3; }
+
+.controls { display: grid; grid-template-columns: minmax(0, 1fr); gap: 0.5rem; padding: 0.7rem; border-radius: 10px; background: #ebdfc0; }
 
 @keyframes pop { from { scale: 1.35; } }

@@ -19,6 +19,10 @@ pub const pockets: List<Vector> = [
   Vector { x: table_length - 3.0, y: table_width - 3.0 },
 ]
 
+pub fn nearest_pocket(at: Vector) -> Vector {
+  pockets.min_by(pocket => (pocket - at).length()) else panic("a table has pockets")
+}
+
 const gap_to_cushions = 55.0
 const gap_between_balls = 110.0
 

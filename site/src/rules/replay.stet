@@ -31,6 +31,14 @@ pub fn Replay.count_by(self, progress: F64) -> Size {
   @beats.count(beat => beat.frame.progress <= progress)
 }
 
+// The moment that's `extra` after the first `count` events, or just short of the next if that's
+// sooner.
+pub fn Replay.just_after(self, count: Size, extra: F64) -> F64 {
+  last = @beats.get(count - 1) else return 1.0
+  next = @beats.get(count)?.frame.progress else 1.0
+  last.frame.progress + min(extra, 0.95 * (next - last.frame.progress))
+}
+
 pub fn Replay.frame_at(self, progress: F64) -> Frame {
   seen = @count_by(progress)
   var frame = if seen == 0 { @start } else { @beats[seen - 1].frame }

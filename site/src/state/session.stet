@@ -4,6 +4,7 @@ import ../rules/clauses { Clause }
 import ../rules/game { Game }
 import ../rules/offers
 import ../rules/samples { layout_for, samples_for }
+import ../rules/shot { Shot }
 
 live saved = storage.slot("game", Game(1))
 
@@ -20,3 +21,5 @@ pub live offer = offers.offer(@game.clauses, @samples)
 
 pub fn add_clause(clause: Clause) { @saved.change(it => it.add_clause(clause)) }
 pub fn remove_clause(clause: Clause) { @saved.change(it => it.remove_clause(clause)) }
+pub fn shake() { @saved.change(it => it.shake()) }
+pub fn shoot(shot: Shot) { @saved.change(it => it.shoot(shot)) }

@@ -1,5 +1,13 @@
-svg { display: block; width: 100%; user-select: none; border-radius: 3.9% / 7%; box-shadow: 0 14px 36px #0009; }
+svg {
+  display: block;
+  width: 100%;
+  border-radius: 3.9% / 7%;
+  box-shadow: 0 14px 36px #0009;
+  outline: none;
+  user-select: none;
+}
 
-.shadow { fill: #0005; }
-.paint { fill: var(--ball); }
-.ball text { fill: #000a; font: bold 15px sans-serif; text-anchor: middle; }
+.aiming { cursor: crosshair; touch-action: none; }
+.aiming:focus-visible { outline: 2px solid var(--gold); }
+
+.trails { stroke-width: 2.5; opacity: 0.55; }

@@ -1,42 +1,56 @@
 // The billiard table, and whatever is on it.
-import ../rules/events { Ball }
-import ../rules/layout { ball_radius, table_length, table_width }
+import widgets/shortcuts
+import ../rules/layout { table_length, table_width }
 import ../rules/vector { Vector }
+import ../state/aim
+import ../state/playback
 import ../state/session
+import ./aiming { cue_keys, move_cue }
+import ./balls { Balls }
+import ./cue { Cue, Guide }
 import ./furniture { Furniture, rail }
+import ./trails { Trails }
 
 const full_length = table_length + 2.0 * rail
 const full_width = table_width + 2.0 * rail
 
-pub view Billiards() {
-  <svg
-    id="billiards"
-    viewBox="{-rail} {-rail} {full_length} {full_width}"
-    role="img"
-    aria-label="The billiard table"
-  >
-    <defs>
-      <radialGradient id="shine" cx="0.35" cy="0.28" r="0.8">
-        <stop offset="0" stop-color="#fff" stop-opacity="0.75"/>
-        <stop offset="0.35" stop-color="#fff" stop-opacity="0"/>
-        <stop offset="1" stop-color="#000" stop-opacity="0.4"/>
-      </radialGradient>
-    </defs>
-    <Furniture/>
-    for ball in Ball.all {
-      <BilliardBall ball={ball} at={session.layout.spot(ball)}/>
-    }
-  </svg>
+live is_aiming = session.game.stage is :aiming(_)
+
+// The event gives pixels on the screen, and the table may be drawn at any size.
+fn table_point(event: PointerEvent) -> Vector {
+  scale = full_length / event.width
+  Vector { x: event.x * scale - rail, y: event.y * scale - rail }
 }
 
-// A colored ball carries its initial, for anyone who can't tell red from green.
-view BilliardBall(ball: Ball, at: Vector) {
-  <g class="ball {ball.name}" transform="translate({at.x.round_to(1)} {at.y.round_to(1)})">
-    <circle class="shadow" cx="2" cy="4" r={ball_radius}/>
-    <circle class="paint" r={ball_radius}/>
-    <circle r={ball_radius} fill="url(#shine)"/>
-    if ball != :white {
-      <text y="5.5">{ball.initial()}</text>
+pub view Billiards() {
+  var held_pointer: Int? = none
+  var listener = shortcuts.Listener()
+
+  fn grab(event: PointerEvent) {
+    if not @is_aiming or event.button != 0 { return }
+    @held_pointer = event.id
+    aim.point_at(table_point(event))
+  }
+
+  <svg
+    id="billiards"
+    class.aiming={@is_aiming}
+    viewBox="{-rail} {-rail} {full_length} {full_width}"
+    role={if @is_aiming { "application" } else { "img" }}
+    aria-label="The billiard table"
+    tabindex={if @is_aiming { 0 } else { -1 }}
+    on.pointerdown={grab(event)}
+    on.pointermove={if @held_pointer == event.id { aim.point_at(table_point(event)) }}
+    on.pointerup={@held_pointer = none}
+    on.pointercancel={@held_pointer = none}
+    on.keydown={if @is_aiming and @listener.press(event, cue_keys) is some(move) { move_cue(move) }}
+  >
+    <Furniture/>
+    if playback.replay is some(replay) {
+      <g class="trails"><Trails replay={replay} progress={playback.progress}/></g>
     }
-  </g>
+    if @is_aiming { <Guide events_shown={1}/> }
+    <Balls/>
+    if @is_aiming { <Cue/> }
+  </svg>
 }

@@ -1,5 +1,3 @@
-.composer { display: grid; gap: 0.5rem; padding: 0.7rem; border-radius: 10px; background: #ebdfc0; }
-
 .picker, .draft { display: flex; align-items: center; gap: 0.45rem; }
 .picker select { flex: 1; min-width: 0; margin-left: 0.2rem; }
 .draft p { flex: 1; line-height: 1.25; }

@@ -24,7 +24,7 @@ live draft: Clause = match @timing {
 }
 
 pub view Composer() {
-  <div class="composer">
+  <div class="controls composer">
     <FeatPicker feat={edit @feat} ball_label="Ball" deed_label="What it does"/>
     <div class="segmented" role="group" aria-label="When">
       for choice in Timing.all {

@@ -4,7 +4,9 @@ import ../rules/clauses { Clause }
 import ../rules/samples { sample_count }
 import ../rules/wording { clause_text, teeth_text }
 import ../state/session
+import ./aiming { Aiming }
 import ./composer { Composer }
+import ./final_button { FinalButton }
 import ./sentence { Sentence }
 
 pub view Slip() {
@@ -13,20 +15,31 @@ pub view Slip() {
     <ol class="clauses">
       for clause in session.game.clauses key clause_text(clause) { <ClauseRow clause={clause}/> }
     </ol>
-    <Bargaining/>
+    match session.game.stage {
+      :bargaining => <Bargaining/>
+      :aiming(price) => {
+        <p class="offer">
+          <span>"Agreed, if it all comes true"</span><strong>{teeth_text(price)}</strong>
+        </p>
+        <Aiming/>
+      }
+      :judged => {}
+    }
   </section>
 }
 
 view ClauseRow(clause: Clause) {
   <li>
     <p><Sentence text={clause_text(clause)}/></p>
-    <button
-      class="ghost icon small"
-      aria-label="Remove: {clause_text(clause)}"
-      on.click={session.remove_clause(clause)}
-    >
-      <Icon name={icons.x}/>
-    </button>
+    if session.game.stage == :bargaining {
+      <button
+        class="ghost icon small"
+        aria-label="Remove: {clause_text(clause)}"
+        on.click={session.remove_clause(clause)}
+      >
+        <Icon name={icons.x}/>
+      </button>
+    }
   </li>
 }
 
@@ -45,4 +58,10 @@ view Bargaining() {
     <span>"True in {session.times_true} of his {sample_count} shots"</span>
     <strong key={session.offer}>{teeth_text(session.offer)}</strong>
   </p>
+  <FinalButton disabled={session.offer == 0} on.press={shake()}>"Shake on it"</FinalButton>
+}
+
+fn shake() {
+  session.shake()
+  Window.focus("billiards")
 }

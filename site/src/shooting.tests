@@ -1,0 +1,85 @@
+import test_tabs { BrowserTab, css, wait }
+import ./helpers { aim_at, open_game, say, shoot }
+
+with test_tabs
+
+fn open_aiming() -> BrowserTab {
+  tab = open_game()
+  say(tab, "white", "hits a cushion")
+  tab.click("Shake on it")
+  tab
+}
+
+fn direction(tab: BrowserTab) -> F64 {
+  tab.texts(css(".direction output"))[0].replace("°", "").to_float() else panic("not a number")
+}
+
+test "there's no aiming before a deal, and no changing the claim after it" {
+  tab = open_game()
+  expect tab.is_disabled("Shake on it") and tab.count(css(".guide")) == 0
+  aim_at(tab, 345.0, 390.0)
+  tab.click("Add")
+  expect tab.count(css(".clauses button")) == 1
+  tab.click("Shake on it")
+  expect tab.count(css(".clauses button")) == 0 and tab.count(css(".guide")) == 1
+  expect direction(tab) == 0.0
+}
+
+test "the cue follows a drag, and stays where it's let go" {
+  tab = open_aiming()
+  tab.point_at(css("#billiards"), 345.1, 390.0)
+  tab.pointer_down()
+  expect direction(tab).is_near(90.0, 0.5)
+  tab.point_at(css("#billiards"), 195.1, 36.3)
+  tab.pointer_up()
+  tab.point_at(css("#billiards"), 700.0, 200.0)
+  expect direction(tab).is_near(225.0, 0.5)
+}
+
+test "an interrupted touch takes no shot" {
+  tab = open_aiming()
+  tab.finger_down(css("#billiards"), 345.1, 390.0)
+  tab.cancel_touch()
+  expect tab.is_enabled("Shoot") and direction(tab).is_near(90.0, 0.5)
+}
+
+test "keys and buttons adjust the shot, and the angle wraps around" {
+  tab = open_aiming()
+  for key in ["left", "shift+right", "up", "up", "down"] { tab.press(key) }
+  expect direction(tab) == 359.1 and tab.is_visible("rolls 2.6 table lengths")
+  for button in ["+1°", "+1°", "−1°", "+0.1°", "+0.1°", "−0.1°"] { tab.click(button) }
+  expect direction(tab) == 0.2
+}
+
+test "the guide stops a little after the first event" {
+  tab = open_aiming()
+  expect tab.attribute(css(".guide polyline.white"), "points")
+    == "345.1,186.3 784,186.3 707.5,186.3"
+  expect tab.count(css(".ghost-ball")) == 1
+}
+
+test "white rolls as far as the page says" {
+  tab = open_aiming()
+  tab.type("Power", "10")
+  expect tab.is_visible("rolls 1.0 table lengths")
+  shoot(tab)
+
+  // It rolls 438.9 to the cushion, and comes back 85% of the other 361.1.
+  expect tab.attribute(css(".ball.white"), "transform") == "translate(477.1 186.3)"
+  expect tab.attribute(css(".trails .white"), "points") == "345.1,186.3 784,186.3 477.1,186.3"
+}
+
+test "reloading in the middle of a shot doesn't give another" {
+  tab = open_aiming()
+  tab.click("Shoot")
+  wait(1s)
+  tab.reload()
+  expect not tab.is_visible("Shoot") and tab.count(css(".trails")) == 1
+}
+
+test "a double click on the handshake doesn't shoot" {
+  tab = open_game()
+  tab.click("Add")
+  tab.double_click("Shake on it")
+  expect tab.is_visible("Shoot")
+}

@@ -1,0 +1,52 @@
+// Plays this table's shot on the screen. The game has already judged it by then.
+import ../rules/physics
+import ./aim
+import ./session
+
+// Progress follows a curve of this power, so the balls start fast and glide to a stop.
+const slowing = 2.4
+
+pub var progress = 1.0
+pub var is_playing = false
+
+// While a shot rolls for the first time, the page keeps its outcome to itself.
+pub var is_in_suspense = false
+
+live shot = session.game.round()?.shot
+pub live replay = @shot.map(taken => physics.play(session.layout, taken))
+
+pub fn shoot() {
+  if session.game.stage is not :aiming(_) { return }
+  session.shoot(aim.shot)
+  @progress = 0.0
+  @is_playing = true
+  @is_in_suspense = true
+}
+
+task roll {
+  run while @is_playing
+
+  seconds = 2.4 + 0.8 * (@shot?.lengths() else 0.0)
+  var time_left = (1.0 - @progress).pow(1.0 / slowing)
+  var last_frame = await Window.next_frame()
+  while time_left > 0.0 {
+    now = await Window.next_frame()
+
+    // A hidden tab gets no frames, so a long gap counts as a short one.
+    time_left = max(time_left - min(now - last_frame, 250.0) / 1000.0 / seconds, 0.0)
+    last_frame = now
+    @progress = 1.0 - time_left.pow(slowing)
+  }
+
+  @is_in_suspense = false
+  @is_playing = false
+}
+
+// This follows the game and not a button, since another tab may be the one that moves on.
+task clear_away {
+  run while session.game.stage == :bargaining
+
+  @progress = 1.0
+  @is_playing = false
+  @is_in_suspense = false
+}

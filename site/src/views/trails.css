@@ -1,0 +1,1 @@
+polyline { fill: none; stroke: var(--ball); stroke-linecap: round; stroke-linejoin: round; }
