@@ -45,6 +45,8 @@ h1 em { color: var(--gold); }
 .paper {
   --ink: #2b2415;
   --faded-ink: #655838;
+  --true: #27703a;
+  --false: #b02e1e;
   --rule: #d9c9a0;
   --secondary: #d8c592;
   background: var(--cream);
@@ -54,5 +56,8 @@ h1 em { color: var(--gold); }
 .paper small, .hint { color: var(--faded-ink); font-size: 0.92rem; line-height: 1.3; }
 
 .controls { display: grid; grid-template-columns: minmax(0, 1fr); gap: 0.5rem; padding: 0.7rem; border-radius: 10px; background: #ebdfc0; }
+
+.offer { display: flex; align-items: baseline; justify-content: space-between; }
+.offer strong { font-size: 1.6rem; line-height: 1.1; animation: pop 0.3s; }
 
 @keyframes pop { from { scale: 1.35; } }

@@ -25,3 +25,12 @@ pub fn shoot(tab: BrowserTab) {
   tab.click("Shoot")
   wait(8s)
 }
+
+// At 2.5 lengths straight to the right, white hits a cushion and comes back into blue. So the first
+// clause comes true at once, the second fails next, and the third holds when the balls stop.
+pub fn shake_on_mixed_claim(tab: BrowserTab) {
+  say(tab, "white", "hits a cushion")
+  say(tab, "blue", "moves", timing: "never happens")
+  say(tab, "green", "is pocketed", timing: "never happens")
+  tab.click("Shake on it")
+}

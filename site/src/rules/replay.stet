@@ -46,6 +46,10 @@ pub fn Replay.frame_at(self, progress: F64) -> Frame {
   frame
 }
 
+pub fn Replay.is_rolling_at(self, progress: F64) -> Bool {
+  progress < 1.0 and @frame_at(progress).bodies.any(body => body.velocity.length() > 0.0)
+}
+
 // The corners of the line that a ball has followed by this moment.
 pub fn Replay.path(self, ball: Ball, progress: F64) -> List<Vector> {
   var corners: List<Vector> = [@start.body(ball).position]

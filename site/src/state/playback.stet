@@ -14,6 +14,8 @@ pub var is_in_suspense = false
 
 live shot = session.game.round()?.shot
 pub live replay = @shot.map(taken => physics.play(session.layout, taken))
+pub live events = @replay?.events() else []
+pub live seen = @replay?.count_by(@progress) else 0
 
 pub fn shoot() {
   if session.game.stage is not :aiming(_) { return }
@@ -29,7 +31,7 @@ task roll {
   seconds = 2.4 + 0.8 * (@shot?.lengths() else 0.0)
   var time_left = (1.0 - @progress).pow(1.0 / slowing)
   var last_frame = await Window.next_frame()
-  while time_left > 0.0 {
+  while @replay?.is_rolling_at(@progress) == true {
     now = await Window.next_frame()
 
     // A hidden tab gets no frames, so a long gap counts as a short one.
@@ -38,15 +40,18 @@ task roll {
     @progress = 1.0 - time_left.pow(slowing)
   }
 
-  @is_in_suspense = false
+  finish()
+}
+
+fn finish() {
+  @progress = 1.0
   @is_playing = false
+  @is_in_suspense = false
 }
 
 // This follows the game and not a button, since another tab may be the one that moves on.
 task clear_away {
   run while session.game.stage == :bargaining
 
-  @progress = 1.0
-  @is_playing = false
-  @is_in_suspense = false
+  finish()
 }

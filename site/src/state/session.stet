@@ -23,3 +23,4 @@ pub fn add_clause(clause: Clause) { @saved.change(it => it.add_clause(clause)) }
 pub fn remove_clause(clause: Clause) { @saved.change(it => it.remove_clause(clause)) }
 pub fn shake() { @saved.change(it => it.shake()) }
 pub fn shoot(shot: Shot) { @saved.change(it => it.shoot(shot)) }
+pub fn next_table() { @saved.change(it => it.next_table()) }

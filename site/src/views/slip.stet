@@ -1,20 +1,17 @@
 // The slip of paper that the claim is written on, with the controls for the present stage.
-import icons { Icon }
-import ../rules/clauses { Clause }
 import ../rules/samples { sample_count }
-import ../rules/wording { clause_text, teeth_text }
+import ../rules/wording { teeth_text }
 import ../state/session
 import ./aiming { Aiming }
+import ./clause_list { ClauseList }
 import ./composer { Composer }
 import ./final_button { FinalButton }
-import ./sentence { Sentence }
+import ./outcome { Outcome }
 
 pub view Slip() {
   <section class="paper light slip" aria-label="Your claim" tabindex="-1">
     <h2>"On my next shot…"</h2>
-    <ol class="clauses">
-      for clause in session.game.clauses key clause_text(clause) { <ClauseRow clause={clause}/> }
-    </ol>
+    <ClauseList/>
     match session.game.stage {
       :bargaining => <Bargaining/>
       :aiming(price) => {
@@ -23,24 +20,9 @@ pub view Slip() {
         </p>
         <Aiming/>
       }
-      :judged => {}
+      :judged => if session.game.round() is some(round) { <Outcome round={round}/> }
     }
   </section>
-}
-
-view ClauseRow(clause: Clause) {
-  <li>
-    <p><Sentence text={clause_text(clause)}/></p>
-    if session.game.stage == :bargaining {
-      <button
-        class="ghost icon small"
-        aria-label="Remove: {clause_text(clause)}"
-        on.click={session.remove_clause(clause)}
-      >
-        <Icon name={icons.x}/>
-      </button>
-    }
-  </li>
 }
 
 view Bargaining() {

@@ -1,0 +1,51 @@
+import test_tabs { css, wait }
+import ./helpers { open_game, say, shake_on_mixed_claim, shoot }
+
+with test_tabs
+
+test "each clause is marked as the replay settles it, and the outcome waits for the end" {
+  tab = open_game()
+  shake_on_mixed_claim(tab)
+  tab.click("Shoot")
+  expect tab.count(css(".mark")) == 0
+  wait(1s)
+  expect tab.texts(css(".held .sentence")) == ["White hits a cushion"]
+  expect tab.count(css(".mark")) == 1
+  wait(2s)
+  expect tab.texts(css(".failed .sentence")) == ["Nothing touches blue"]
+  expect tab.count(css(".mark")) == 2 and not tab.is_visible("Next table")
+  wait(3s)
+  expect tab.texts(css(".clauses small")) == [
+    "White hit its first cushion at event 1.",
+    "Blue moved at event 2.",
+    "Green stayed on the table.",
+  ]
+  expect tab.texts(css(".offer > *")) == ["Your claim failed", "No teeth"]
+  expect tab.is_visible("Next table")
+}
+
+test "a true claim pays what was offered, and the next table starts clean" {
+  tab = open_game()
+  say(tab, "blue", "moves")
+  offered = tab.texts(css(".offer strong"))[0]
+  tab.click("Shake on it")
+  expect tab.texts(css(".offer strong")) == [offered]
+  shoot(tab)
+  expect tab.texts(css(".offer > *")) == ["You told him truly", "+{offered}"]
+
+  tab.click("Next table")
+  expect tab.count(css(".clauses li")) == 0 and tab.count(css(".trails")) == 0
+}
+
+test "two tabs share one shot, and one moving on doesn't strand the other" {
+  first = open_game()
+  shake_on_mixed_claim(first)
+  second = open_game()
+  expect second.is_visible("Shoot")
+  first.click("Shoot")
+  wait(1s)
+  expect not second.is_visible("Shoot")
+  second.click("Next table")
+  wait(1s)
+  expect first.is_visible("Shake on it") and first.count(css(".trails")) == 0
+}

@@ -1,0 +1,2 @@
+.won { color: var(--true); }
+.lost { color: var(--false); }
