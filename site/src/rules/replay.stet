@@ -22,6 +22,13 @@ pub fn Frame.roll_to(edit self, progress: F64) {
 // An event, and the table just after it.
 pub data Beat { event: Event, frame: Frame }
 
+pub fn Beat.place(self) -> Vector {
+  match @event {
+    :collision(one, other) => (@frame.body(one).position + @frame.body(other).position) / 2.0
+    :cushion(ball) | :pocketing(ball) => @frame.body(ball).position
+  }
+}
+
 pub data Replay { start: Frame, beats: List<Beat> }
 
 pub fn Replay.events(self) -> List<Event> { @beats.map(beat => beat.event) }

@@ -1,5 +1,6 @@
 // Clauses and events in plain English.
 import ./clauses { Clause, CushionCount, Feat }
+import ./events { Event }
 
 pub fn capitalized(text: Str) -> Text {
   initial = text.first_bytes(1)
@@ -46,5 +47,13 @@ pub fn clause_text(clause: Clause) -> Text {
     :happens(feat) => feat_text(feat)
     :never_happens(feat) => denial_text(feat)
     :precedes(first, second) => "{feat_text(first)} before {feat_text(second)}"
+  }
+}
+
+pub fn event_text(event: Event) -> Text {
+  match event {
+    :collision(striker, struck) => "{striker.name} touches {struck.name}"
+    :cushion(ball) => "{ball.name} hits a cushion"
+    :pocketing(ball) => "{ball.name} is pocketed"
   }
 }

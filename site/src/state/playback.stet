@@ -12,7 +12,16 @@ pub var is_playing = false
 // While a shot rolls for the first time, the page keeps its outcome to itself.
 pub var is_in_suspense = false
 
-live shot = session.game.round()?.shot
+// After a claim fails, he'll show one of his own shots in which it came true.
+pub var shows_his_shot = false
+
+pub live his_shot = if session.game.round()?.verdict is some(:broken(_)) {
+  session.true_samples.first()?.shot
+} else {
+  none
+}
+
+live shot = if @shows_his_shot { @his_shot } else { session.game.round()?.shot }
 pub live replay = @shot.map(taken => physics.play(session.layout, taken))
 pub live events = @replay?.events() else []
 pub live seen = @replay?.count_by(@progress) else 0
@@ -25,8 +34,30 @@ pub fn shoot() {
   @is_in_suspense = true
 }
 
+pub fn play_or_pause() {
+  if @progress == 1.0 { @progress = 0.0 }
+  @is_playing = not @is_playing
+}
+
+pub fn seek(moment: F64) {
+  @progress = moment
+  @is_playing = false
+}
+
+pub fn seek_event(index: Int) {
+  beat = @replay?.beats.get(index) else return
+  seek(beat.frame.progress)
+}
+
+pub fn switch_shot() {
+  @shows_his_shot = not @shows_his_shot
+  @progress = 0.0
+  @is_playing = true
+}
+
 task roll {
   run while @is_playing
+  restart on @shows_his_shot
 
   seconds = 2.4 + 0.8 * (@shot?.lengths() else 0.0)
   var time_left = (1.0 - @progress).pow(1.0 / slowing)
@@ -53,5 +84,6 @@ fn finish() {
 task clear_away {
   run while session.game.stage == :bargaining
 
+  @shows_his_shot = false
   finish()
 }

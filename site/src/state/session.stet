@@ -1,6 +1,6 @@
 // The evening that's being played. It's saved at every move, so a reload never gives a second shot.
 import storage
-import ../rules/clauses { Clause }
+import ../rules/clauses { Clause, all_hold }
 import ../rules/game { Game }
 import ../rules/offers
 import ../rules/samples { layout_for, samples_for }
@@ -17,6 +17,7 @@ pub live table_number = @game.table_number
 pub live layout = layout_for(@evening, @table_number)
 pub live samples = samples_for(@evening, @table_number)
 pub live times_true = offers.times_true(@game.clauses, @samples)
+pub live true_samples = @samples.filter(sample => all_hold(@game.clauses, sample.events))
 pub live offer = offers.offer(@game.clauses, @samples)
 
 pub fn add_clause(clause: Clause) { @saved.change(it => it.add_clause(clause)) }

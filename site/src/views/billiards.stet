@@ -9,7 +9,7 @@ import ./aiming { cue_keys, move_cue }
 import ./balls { Balls }
 import ./cue { Cue, Guide }
 import ./furniture { Furniture, rail }
-import ./trails { Trails }
+import ./trails { EventNumbers, Trails }
 
 const full_length = table_length + 2.0 * rail
 const full_width = table_width + 2.0 * rail
@@ -48,6 +48,7 @@ pub view Billiards() {
     <Furniture/>
     if playback.replay is some(replay) {
       <g class="trails"><Trails replay={replay} progress={playback.progress}/></g>
+      <EventNumbers beats={replay.beats[..playback.seen]}/>
     }
     if @is_aiming { <Guide events_shown={1}/> }
     <Balls/>

@@ -4,6 +4,7 @@ import ../rules/wording { teeth_text }
 import ../state/playback
 import ../state/session
 import ./final_button { FinalButton }
+import ./record { Record }
 
 pub view Outcome(round: Round) {
   <p class="offer">
@@ -18,6 +19,7 @@ pub view Outcome(round: Round) {
       <strong class="lost">"No teeth"</strong>
     }
   </p>
+  <Record/>
   if not playback.is_in_suspense {
     <FinalButton on.press={session.next_table()}>"Next table"</FinalButton>
   }

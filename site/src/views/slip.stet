@@ -1,6 +1,7 @@
 // The slip of paper that the claim is written on, with the controls for the present stage.
 import ../rules/samples { sample_count }
 import ../rules/wording { teeth_text }
+import ../state/playback
 import ../state/session
 import ./aiming { Aiming }
 import ./clause_list { ClauseList }
@@ -10,7 +11,9 @@ import ./outcome { Outcome }
 
 pub view Slip() {
   <section class="paper light slip" aria-label="Your claim" tabindex="-1">
-    <h2>"On my next shot…"</h2>
+    <h2>
+      if playback.shows_his_shot { "On one of his shots…" } else { "On my next shot…" }
+    </h2>
     <ClauseList/>
     match session.game.stage {
       :bargaining => <Bargaining/>

@@ -1,0 +1,60 @@
+import test_tabs { BrowserTab, css, wait }
+import ./helpers { open_game, shake_on_mixed_claim, shoot }
+
+with test_tabs
+
+fn open_failed_claim() -> BrowserTab {
+  tab = open_game()
+  shake_on_mixed_claim(tab)
+  shoot(tab)
+  tab
+}
+
+test "the events are listed in order, and each takes the table back to its moment" {
+  tab = open_failed_claim()
+  listed = tab.texts(css(".events li"))
+  expect listed[..3] == ["1 White hits a cushion", "2 White touches blue", "3 Blue hits a cushion"]
+  expect tab.count(css(".event-number")) == listed.size
+
+  tab.click("1 White hits a cushion")
+  expect tab.attribute(css(".ball.white"), "transform") == "translate(784 186.3)"
+  expect tab.attribute(css(".event-number"), "transform") == "translate(784 186.3)"
+  expect tab.texts(css(".event-number")) == ["1"] and tab.count(css(".mark")) == 1
+}
+
+test "the list doesn't give away what's still to come" {
+  tab = open_game()
+  shake_on_mixed_claim(tab)
+  tab.click("Shoot")
+  wait(1s)
+  expect tab.texts(css(".events li")) == ["1 White hits a cushion"]
+}
+
+test "the replay can be wound back, paused and played out, and the outcome stands" {
+  tab = open_failed_claim()
+  ending = tab.screen()
+  tab.type("Moment of the replay", "0")
+  expect tab.attribute(css(".ball.white"), "transform") == "translate(345.1 186.3)"
+  tab.click("Replay")
+  wait(1s)
+  tab.click("Pause")
+  wait(8s)
+  expect tab.count(css(".event-number")) == 1
+  tab.click("Replay")
+  wait(8s)
+  expect tab.screen() == ending
+}
+
+test "he shows a shot that makes a failed claim true, but the next table shows the player's" {
+  tab = open_failed_claim()
+  tab.click("Watch him make it come true")
+  wait(8s)
+  expect tab.count(css(".held")) == 3 and tab.is_visible("Your claim failed")
+  tab.click("Back to your shot")
+  wait(8s)
+  expect tab.count(css(".failed")) == 1
+
+  tab.click("Watch him make it come true")
+  tab.click("Next table")
+  expect tab.is_visible("On my next shot…") and tab.count(css(".trails")) == 0
+}
