@@ -29,6 +29,7 @@ test "the offer is the one that was promised, and comes from his samples" {
   expect tab.is_visible("Would raise his offer to {price} teeth.")
   tab.click("Add")
   expect tab.texts(css(".offer > *")) == ["True in {count} of his 400 shots", "{price} teeth"]
+  expect tab.count(css(".scale")) == 400 and tab.count(css(".scale.lit")) == count
 }
 
 test "a ball can't be made to touch itself" {

@@ -14,7 +14,9 @@ test "each clause is marked as the replay settles it, and the outcome waits for 
   wait(2s)
   expect tab.texts(css(".failed .sentence")) == ["Nothing touches blue"]
   expect tab.count(css(".mark")) == 2 and not tab.is_visible("Next table")
+  expect tab.count(css(".watchful")) == 1
   wait(3s)
+  expect tab.count(css(".gloating")) == 1
   expect tab.texts(css(".clauses small")) == [
     "White hit its first cushion at event 1.",
     "Blue moved at event 2.",

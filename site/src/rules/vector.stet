@@ -10,3 +10,4 @@ pub fn Vector.toward(degrees: F64) -> Vector {
 pub fn Vector.dot(self, other: Vector) -> F64 { @x * other.x + @y * other.y }
 pub fn Vector.length(self) -> F64 { @dot(self).sqrt() }
 pub fn Vector.degrees(self) -> F64 { @y.atan2(@x).to_degrees() }
+pub fn Vector.svg_point(self) -> Text { "{@x.round_to(1)},{@y.round_to(1)}" }
