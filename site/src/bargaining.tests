@@ -51,3 +51,18 @@ test "a full slip takes no more clauses until one is removed" {
   tab.click("Remove: blue hits at least two cushions")
   expect tab.count(css(".composer")) == 1
 }
+
+test "the table shows the trails of just his true shots, until the handshake" {
+  tab = open_tab("/")
+  tab.type("What it does", "moves")
+  tab.click("Add")
+
+  outline = tab.attribute(css(".batch:first-child .red"), "d") else panic("no trails")
+  trails = outline[1..].split('M').list()
+  expect trails.size
+    == samples_for(1, 1)[..20].count(it => it.events.any(event => event.involves(:red)))
+  expect trails.all(trail => trail.starts_with("552.8,319.9") and trail.words().list().size > 2)
+
+  tab.click("Shake on it")
+  expect tab.count(css(".batch")) == 0
+}

@@ -9,6 +9,7 @@ import ./aiming { cue_keys, move_cue }
 import ./balls { Balls }
 import ./cue { Cue, Guide }
 import ./furniture { Furniture, rail }
+import ./sample_trails { SampleTrails }
 import ./trails { EventNumbers, Trails }
 
 const full_length = table_length + 2.0 * rail
@@ -46,6 +47,7 @@ pub view Billiards() {
     on.keydown={if @is_aiming and @listener.press(event, cue_keys) is some(move) { move_cue(move) }}
   >
     <Furniture/>
+    if session.game.stage == :bargaining { <SampleTrails/> }
     if playback.replay is some(replay) {
       <g class="trails"><Trails replay={replay} progress={playback.progress}/></g>
       <EventNumbers beats={replay.beats[..playback.seen]}/>
