@@ -41,6 +41,7 @@ h1 em { color: var(--gold); }
 }
 
 .page > header { grid-column: 1 / -1; }
+.dealings { display: grid; grid-template-columns: minmax(0, 1fr); gap: 0.7rem; }
 
 .paper {
   --ink: #2b2415;

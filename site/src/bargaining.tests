@@ -66,3 +66,25 @@ test "the table shows the trails of just his true shots, until the handshake" {
   tab.click("Shake on it")
   expect tab.count(css(".batch")) == 0
 }
+
+test "taking his dares adds the clauses he named, at the prices he named" {
+  tab = open_tab("/")
+  for _ in 0..3 {
+    clause = tab.texts(css(".dare .sentence"))[0]
+    price = tab.texts(css(".dare strong"))
+    tab.click("Say it")
+    expect tab.texts(css(".clauses li")).last() == clause
+    expect tab.texts(css(".offer strong")) == price
+  }
+
+  expect not tab.is_visible("Say it")
+}
+
+test "he warns of a claim that contradicts itself" {
+  tab = open_tab("/")
+  tab.click("Add")
+  tab.click("never happens")
+  tab.click("Add")
+  expect tab.texts(css(".offer > *")) == ["True in 0 of his 400 shots", "100 teeth"]
+  expect tab.has_text(css(".remark"), "It may not even be possible.")
+}

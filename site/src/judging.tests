@@ -15,7 +15,9 @@ test "each clause is marked as the replay settles it, and the outcome waits for 
   expect tab.texts(css(".failed .sentence")) == ["Nothing touches blue"]
   expect tab.count(css(".mark")) == 2 and not tab.is_visible("Next table")
   expect tab.count(css(".watchful")) == 1
+  expect tab.texts(css(".remark")) == ["Hush. I’m counting…"]
   wait(3s)
+  expect tab.has_text(css(".remark"), "You told me “nothing touches blue”")
   expect tab.count(css(".gloating")) == 1
   expect tab.texts(css(".clauses small")) == [
     "White hit its first cushion at event 1.",

@@ -1,0 +1,36 @@
+// The crocodile's speech bubble.
+import ../rules/banter { remark }
+import ../rules/dares { dare_for }
+import ../rules/wording { clause_text, teeth_text }
+import ../state/playback
+import ../state/session
+import ./sentence { Sentence }
+
+live dare = if session.game.has_room() {
+  dare_for(session.game.clauses, session.samples)
+} else {
+  none
+}
+
+pub view Speech() {
+  <section class="speech" aria-label="The crocodile says">
+    <p class="remark" role="status">
+      if playback.is_in_suspense {
+        "Hush. I’m counting…"
+      } else {
+        {remark(session.game, session.times_true)}
+      }
+    </p>
+    if @dare is some(dare) {
+      <div class="dare">
+        <p>
+          "Say “"
+          <Sentence text={clause_text(dare.clause)}/>
+          "” and I’ll make it "
+          <strong>{teeth_text(dare.price)}</strong> "."
+        </p>
+        <button class="small" on.click={session.add_clause(dare.clause)}>"Say it"</button>
+      </div>
+    }
+  </section>
+}
