@@ -40,7 +40,8 @@ h1 em { color: var(--gold); }
   gap: 0.4rem 1.5rem;
 }
 
-.page > header { grid-column: 1 / -1; }
+.page > header { grid-column: 1 / -1; display: flex; align-items: center; gap: 0 1rem; }
+.page > header h1 { flex: auto; }
 .dealings { display: grid; grid-template-columns: minmax(0, 1fr); gap: 0.7rem; }
 
 .paper {

@@ -1,11 +1,42 @@
 // Steps for the page tests. On the first table of evening 1, white is at (345.1, 186.3), red is at
 // (552.8, 319.9), blue is at (77.6, 199.5) and green is at (440.9, 103.9).
-import test_tabs { BrowserTab, css, open_tab, wait }
+import json
+import test_tabs { BrowserTab, css, open_blank_tab, open_tab, wait }
+import ./rules/clauses { all_hold }
+import ./rules/dares { dare_for }
+import ./rules/game { Game }
+import ./rules/samples { samples_for }
 
 pub fn open_game() -> BrowserTab {
   tab = open_tab("/")
   tab.set_frame_rate(5)
   tab
+}
+
+pub fn open_saved(game: Game) -> BrowserTab {
+  tab = open_blank_tab()
+  tab.store(:local, "game", json.encode(game))
+  tab.visit("/")
+  tab.set_frame_rate(5)
+  tab
+}
+
+// Evening 1, after taking all of his dares at this many tables and copying one of his shots at
+// each.
+pub fn after_winning(tables: Int) -> Game {
+  var game = Game(1)
+  for _ in 0..tables {
+    samples = samples_for(1, game.table_number)
+    while game.has_room() and dare_for(game.clauses, samples) is some(dare) {
+      game.add_clause(dare.clause)
+    }
+
+    game.shake()
+    game.shoot(samples.filter(it => all_hold(game.clauses, it.events))[0].shot)
+    game.next_table()
+  }
+
+  game
 }
 
 pub fn say(tab: BrowserTab, ball: Str, deed: Str, timing: Str = "happens") {

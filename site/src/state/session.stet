@@ -1,5 +1,6 @@
 // The evening that's being played. It's saved at every move, so a reload never gives a second shot.
 import storage
+import ../rules/belongings { Belonging }
 import ../rules/clauses { Clause, all_hold }
 import ../rules/game { Game }
 import ../rules/offers
@@ -25,3 +26,4 @@ pub fn remove_clause(clause: Clause) { @saved.change(it => it.remove_clause(clau
 pub fn shake() { @saved.change(it => it.shake()) }
 pub fn shoot(shot: Shot) { @saved.change(it => it.shoot(shot)) }
 pub fn next_table() { @saved.change(it => it.next_table()) }
+pub fn buy(thing: Belonging) { @saved.change(it => it.buy(thing)) }

@@ -7,7 +7,7 @@ import ../state/playback
 import ../state/session
 import ./aiming { cue_keys, move_cue }
 import ./balls { Balls }
-import ./cue { Cue, Guide }
+import ./cue { Bearings, Cue, Guide }
 import ./furniture { Furniture, rail }
 import ./sample_trails { SampleTrails }
 import ./trails { EventNumbers, Trails }
@@ -52,7 +52,10 @@ pub view Billiards() {
       <g class="trails"><Trails replay={replay} progress={playback.progress}/></g>
       <EventNumbers beats={replay.beats[..playback.seen]}/>
     }
-    if @is_aiming { <Guide events_shown={1}/> }
+    if @is_aiming {
+      if session.game.has(:compass) { <Bearings/> }
+      <Guide events_shown={if session.game.has(:spectacles) { 3 } else { 1 }}/>
+    }
     <Balls/>
     if @is_aiming { <Cue/> }
   </svg>

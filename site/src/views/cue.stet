@@ -17,10 +17,25 @@ pub view Guide(events_shown: Size) {
     <Trails replay={@preview} progress={@horizon}/>
     for i, beat in @preview.beats key i {
       if i >= events_shown { continue }
-      for ball in Ball.all.filter(it => beat.event.involves(it)) {
-        at = beat.frame.body(ball).position
-        <circle class="ghost-ball {ball.name}" cx={at.x} cy={at.y} r={ball_radius}/>
-      }
+      <g class="foreseen">
+        for ball in Ball.all.filter(it => beat.event.involves(it)) {
+          at = beat.frame.body(ball).position
+          <circle class="ghost-ball {ball.name}" cx={at.x} cy={at.y} r={ball_radius}/>
+        }
+      </g>
+    }
+  </g>
+}
+
+// A ray for each of his shots in which the claim came true. A longer ray was a harder shot.
+pub view Bearings() {
+  <g transform="translate({session.layout.white.svg_point()})">
+    for i, sample in session.true_samples key i {
+      <path
+        class="bearing"
+        d="M26 0 h{2 * sample.shot.power}"
+        transform="rotate({sample.shot.degrees()})"
+      />
     }
   </g>
 }
