@@ -42,6 +42,7 @@ h1 em { color: var(--gold); }
 
 .page > header { grid-column: 1 / -1; display: flex; align-items: center; gap: 0 1rem; }
 .page > header h1 { flex: auto; }
+.tools { display: flex; }
 .dealings { display: grid; grid-template-columns: minmax(0, 1fr); gap: 0.7rem; }
 
 .paper {

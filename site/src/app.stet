@@ -1,5 +1,9 @@
+import icons { Icon }
+import ./state/playback
+import ./state/session
 import ./views/billiards { Billiards }
 import ./views/crocodile { Crocodile }
+import ./views/reckoning { Reckoning }
 import ./views/shelf { Shelf }
 import ./views/slip { Slip }
 import ./views/speech { Speech }
@@ -7,8 +11,18 @@ import ./views/tally { Tally }
 
 view Page() {
   <main class="page dark">
-    <header><h1>"Tell the Crocodile " <em>"First"</em></h1><Tally/></header>
+    <header>
+      <h1>"Tell the Crocodile " <em>"First"</em></h1>
+      <div class="tools">
+        <button class="ghost small" disabled={playback.is_in_suspense} on.click={reckoning.open()}>
+          <Icon name={icons.moon}/>
+          "Evening {session.evening}"
+        </button>
+      </div>
+      <Tally/>
+    </header>
     <div class="scene"><Crocodile/><Billiards/><Shelf/></div>
     <div class="dealings"><Speech/><Slip/></div>
+    <Reckoning/>
   </main>
 }

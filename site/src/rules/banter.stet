@@ -1,4 +1,5 @@
 // What the crocodile says.
+import ./belongings { Belonging }
 import ./game { Game, Round }
 import ./samples { sample_count }
 import ./wording { clause_text, teeth_text }
@@ -53,4 +54,20 @@ fn ruling(round: Round, table_number: Int) -> Text {
     :broken(clause) =>
       "Ha! You told me “{clause_text(clause)}”, and that was not so. I’ll keep my teeth."
   }
+}
+
+pub fn farewell(game: Game) -> Text {
+  if game.is_won() {
+    return "An honest person, of all the luck. I shall be on soup for a month."
+  }
+
+  if Belonging.all.any(thing => game.can_buy(thing)) {
+    return "You still have teeth to spend. I mention it only because I was well brought up."
+  }
+
+  if game.has(:house_key) {
+    return "Run along home. I’ll think of you whenever I use the rest."
+  }
+
+  "No house key? Then you must stay for breakfast. I insist."
 }

@@ -58,6 +58,7 @@ pub fn Game.clause_limit(self) -> Int { clauses_with(@returned) }
 pub fn Game.has(self, thing: Belonging) -> Bool { @returned.has(thing) }
 pub fn Game.is_won(self) -> Bool { Belonging.all.all(thing => @has(thing)) }
 pub fn Game.is_last_table(self) -> Bool { @table_number == @table_count() }
+pub fn Game.is_over(self) -> Bool { @is_won() or (@is_last_table() and @stage == :judged) }
 pub fn Game.has_room(self) -> Bool { @stage == :bargaining and @clauses.size < @clause_limit() }
 pub fn Game.can_buy(self, thing: Belonging) -> Bool { not @has(thing) and thing.ransom <= @teeth }
 

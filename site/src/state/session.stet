@@ -2,7 +2,7 @@
 import storage
 import ../rules/belongings { Belonging }
 import ../rules/clauses { Clause, all_hold }
-import ../rules/game { Game }
+import ../rules/game { Evening, Game }
 import ../rules/offers
 import ../rules/samples { layout_for, samples_for }
 import ../rules/shot { Shot }
@@ -27,3 +27,4 @@ pub fn shake() { @saved.change(it => it.shake()) }
 pub fn shoot(shot: Shot) { @saved.change(it => it.shoot(shot)) }
 pub fn next_table() { @saved.change(it => it.next_table()) }
 pub fn buy(thing: Belonging) { @saved.change(it => it.buy(thing)) }
+pub fn begin(number: Evening) { @saved.set(Game(number)) }

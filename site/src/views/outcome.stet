@@ -4,6 +4,7 @@ import ../rules/wording { teeth_text }
 import ../state/playback
 import ../state/session
 import ./final_button { FinalButton }
+import ./reckoning
 import ./record { Record }
 
 pub view Outcome(round: Round) {
@@ -20,7 +21,10 @@ pub view Outcome(round: Round) {
     }
   </p>
   <Record/>
-  if not playback.is_in_suspense {
+  if playback.is_in_suspense { return }
+  if session.game.is_over() {
+    <FinalButton on.press={reckoning.open()}>"Say goodnight"</FinalButton>
+  } else {
     <FinalButton on.press={session.next_table()}>"Next table"</FinalButton>
   }
 }

@@ -1,0 +1,78 @@
+import test_tabs { css, role, wait }
+import ./helpers { after_winning, open_game, open_saved, shake_on_mixed_claim, shoot }
+import ./rules/belongings { Belonging }
+
+with test_tabs
+
+test "buying the last belonging wins the evening, and each round is accounted for" {
+  game = after_winning(6)
+  tab = open_saved(game)
+  for thing in Belonging.all {
+    expect not tab.is_visible(role(:dialog))
+    tab.click("{thing.label}: Pay {thing.ransom} teeth")
+  }
+
+  expect tab.is_visible("Everything is yours again") and tab.count(css(".kept")) == 0
+  expect tab.is_visible("Evening 1: 6 of 6 things back, after 6 shots.")
+  expect tab.texts(css(".rounds strong")) == game.rounds.map(round => "{round.price}")
+}
+
+test "the eighth table is the last, unless the watch is bought even then" {
+  tab = open_saved(after_winning(8))
+  expect not tab.is_visible("Next table")
+  tab.click("Say goodnight")
+  expect tab.is_visible("The sun is up") and tab.count(css(".kept")) == 6
+  expect tab.has_text(css(".farewell"), "teeth to spend")
+
+  tab.click("Back to the table")
+  tab.click("Pocket watch: Pay 40 teeth")
+  tab.click("Next table")
+  expect tab.is_visible("Table 9 of 10")
+}
+
+test "the account waits for the balls to stop, and strikes out the clause that he named" {
+  tab = open_game()
+  shake_on_mixed_claim(tab)
+  tab.click("Shoot")
+  expect tab.is_disabled("Evening 1")
+  wait(8s)
+  tab.click("Evening 1")
+  expect tab.texts(css(".rounds del")) == ["Nothing touches blue."]
+  expect tab.texts(css(".rounds strong")) == ["0"]
+}
+
+test "an evening's number chooses its tables, and a bad number is refused" {
+  tab = open_saved(after_winning(2))
+  tab.click("Evening 1")
+  for bad in ["", "0", "10000", "soon"] {
+    tab.type("Number of the next evening", bad)
+    expect tab.is_disabled("Start afresh")
+  }
+
+  tab.type("Number of the next evening", "1")
+  tab.click("Start afresh")
+  expect tab.texts(css(".tally > *")) == ["Table 1 of 8", "0 teeth"]
+  expect tab.attribute(css(".ball.white"), "transform") == "translate(345.1 186.3)"
+
+  tab.click("Evening 1")
+  tab.click("Start afresh")
+  expect tab.attribute(css(".ball.white"), "transform") != "translate(345.1 186.3)"
+}
+
+test "a save with teeth that were never won is set aside" {
+  tab = open_game()
+  tab.click("Add")
+  saved = tab.stored(:local, "game") else panic("nothing was saved")
+  tab.store(:local, "game", saved.replace(`"teeth":0`, `"teeth":500`))
+  tab.reload()
+  expect tab.texts(css(".tally strong")) == ["0 teeth"] and tab.count(css(".clauses li")) == 0
+}
+
+test "the game can be played when the browser won't save it" {
+  tab = open_game()
+  tab.set_storage_full(true)
+  shake_on_mixed_claim(tab)
+  shoot(tab)
+  tab.click("Next table")
+  expect tab.is_visible("Table 2 of 8")
+}

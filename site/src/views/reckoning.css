@@ -1,0 +1,12 @@
+.reckoning { display: grid; gap: 0.7rem; }
+
+h2 { font-size: 1.7rem; outline: none; }
+h2, .score, .farewell { text-align: center; }
+.farewell { font-style: italic; }
+
+.things { display: flex; justify-content: space-evenly; padding: 0.8rem 0; border-radius: 10px; background: #16352c; }
+.kept { filter: grayscale(1); opacity: 0.25; }
+
+.rounds { padding: 0; font-size: 0.92rem; line-height: 1.25; }
+.rounds li { display: flex; justify-content: space-between; gap: 1rem; padding-block: 0.3rem; border-top: 1px solid var(--rule); }
+del { color: var(--false); }
