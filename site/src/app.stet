@@ -1,6 +1,7 @@
 import icons { Icon }
 import ./state/playback
 import ./state/session
+import ./state/sound
 import ./views/billiards { Billiards }
 import ./views/crocodile { Crocodile }
 import ./views/reckoning { Reckoning }
@@ -17,6 +18,10 @@ view Page() {
         <button class="ghost small" disabled={playback.is_in_suspense} on.click={reckoning.open()}>
           <Icon name={icons.moon}/>
           "Evening {session.evening}"
+        </button>
+        <button class="ghost small" on.click={sound.toggle()}>
+          <Icon name={if sound.is_on { icons.volume_2 } else { icons.volume_x }}/>
+          if sound.is_on { "Sound on" } else { "Sound off" }
         </button>
       </div>
       <Tally/>

@@ -12,3 +12,10 @@ test "the balls are drawn where the first table has them" {
       == "translate({spot.x.round_to(1)} {spot.y.round_to(1)})"
   }
 }
+
+test "the sound stays off once it's turned off" {
+  tab = open_tab("/")
+  tab.click("Sound on")
+  tab.reload()
+  expect tab.is_visible("Sound off")
+}

@@ -2,6 +2,7 @@
 import ../rules/physics
 import ./aim
 import ./session
+import ./sound
 
 // Progress follows a curve of this power, so the balls start fast and glide to a stop.
 const slowing = 2.4
@@ -68,10 +69,19 @@ task roll {
     // A hidden tab gets no frames, so a long gap counts as a short one.
     time_left = max(time_left - min(now - last_frame, 250.0) / 1000.0 / seconds, 0.0)
     last_frame = now
-    @progress = 1.0 - time_left.pow(slowing)
+    advance_to(1.0 - time_left.pow(slowing))
   }
 
   finish()
+}
+
+fn advance_to(moment: F64) {
+  shown = @replay else return
+  for beat in shown.beats {
+    if @progress < beat.frame.progress <= moment { sound.play(beat.event) }
+  }
+
+  @progress = moment
 }
 
 fn finish() {
