@@ -4,6 +4,7 @@ import ./state/session
 import ./state/sound
 import ./views/billiards { Billiards }
 import ./views/crocodile { Crocodile }
+import ./views/help { Help }
 import ./views/reckoning { Reckoning }
 import ./views/shelf { Shelf }
 import ./views/slip { Slip }
@@ -15,6 +16,7 @@ view Page() {
     <header>
       <h1>"Tell the Crocodile " <em>"First"</em></h1>
       <div class="tools">
+        <Help/>
         <button class="ghost small" disabled={playback.is_in_suspense} on.click={reckoning.open()}>
           <Icon name={icons.moon}/>
           "Evening {session.evening}"

@@ -19,3 +19,16 @@ test "the sound stays off once it's turned off" {
   tab.reload()
   expect tab.is_visible("Sound off")
 }
+
+test "the rules can be read while aiming, and the cue's keys do nothing meanwhile" {
+  tab = open_tab("/")
+  tab.click("Add")
+  tab.click("Shake on it")
+  tab.click("How to play")
+  expect tab.is_visible("The small print")
+  tab.press("s")
+  tab.click("Understood")
+  expect not tab.is_visible("The small print") and tab.is_visible("Shoot")
+  tab.press_in(css("#billiards"), "s")
+  expect not tab.is_visible("Shoot")
+}

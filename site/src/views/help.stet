@@ -1,0 +1,51 @@
+import icons { Icon }
+import widgets/dialog { Dialog }
+import widgets/shortcuts
+import ../rules/samples { sample_count }
+import ./aiming { cue_keys }
+
+pub view Help() {
+  var is_open = false
+
+  <button class="ghost small" on.click={@is_open = true}>
+    <Icon name={icons.book_open}/>"How to play"
+  </button>
+  if @is_open {
+    <Dialog class="paper light" aria-label="The rules" on.close={@is_open = false}>
+      <div class="help">
+        <h2 tabindex="-1" autofocus>"A crocodile has your things"</h2>
+        <Steps/>
+        <h3>"The small print"</h3>
+        <SmallPrint/>
+        <details>
+          <summary>"Keys for aiming, while the table has the focus"</summary>
+          <shortcuts.Sheet commands={cue_keys}/>
+        </details>
+        <button class="primary" on.click={@is_open = false}>"Understood"</button>
+      </div>
+    </Dialog>
+  }
+}
+
+view Steps() {
+  <ol>
+    <li><b>"Tell him"</b> " what your next shot will do, a clause at a time."</li>
+    <li>
+      <b>"Bargain."</b>
+      " He has tried {sample_count} random shots on this table. Each one that fits your claim "
+      "lights a scale and leaves its trails on the cloth. The fewer there are, the more he pays."
+    </li>
+    <li><b>"Shake on it,"</b> " and then aim white and shoot, once."</li>
+    <li><b>"Buy back"</b> " all six of your things before the tables run out."</li>
+  </ol>
+}
+
+view SmallPrint() {
+  <ul>
+    <li>"Only the order of the touches, cushions and pocketings counts."</li>
+    <li>"“A before B” needs A to happen. B may come later or never, but a tie fails."</li>
+    <li>"“Two cushions” means at least two, and the same one may count twice."</li>
+    <li>"Two balls touch whichever of them ran into the other."</li>
+    <li>"There are no fouls. You may pocket white, and even say so."</li>
+  </ul>
+}
