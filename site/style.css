@@ -64,3 +64,23 @@ h1 em { color: var(--gold); }
 .offer strong { font-size: 1.6rem; line-height: 1.1; animation: pop 0.3s; }
 
 @keyframes pop { from { scale: 1.35; } }
+
+/* A narrow screen has one column, and the table stays in sight while the slip scrolls under it. */
+@media (max-width: 52rem) {
+  .page { display: flex; flex-direction: column; align-items: stretch; gap: 0; padding: 0.6rem; }
+  .page > header { flex-wrap: wrap; justify-content: center; margin-bottom: 0.5rem; }
+  .page > header h1 { width: 100%; text-align: center; }
+  .scene, .dealings { display: contents; }
+  .page > header, .speech { order: -1; }
+  .slip { margin-top: 0.6rem; }
+  .shelf { order: 1; }
+}
+
+@media (max-width: 52rem) and (orientation: portrait) {
+  :root { scroll-padding-top: 56vw; }
+  #billiards { position: sticky; top: 0; z-index: 1; box-shadow: none; }
+}
+
+@media (prefers-reduced-motion: reduce) {
+  * { animation: none !important; transition: none !important; }
+}

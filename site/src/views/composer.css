@@ -21,3 +21,9 @@
 .swatch[aria-pressed="false"] { scale: 0.85; }
 .swatch[aria-pressed="true"] { box-shadow: 0 0 0 2px #ebdfc0, 0 0 0 4px var(--ink); }
 .swatch:hover { scale: 1; }
+
+@media (max-width: 28rem) {
+  .picker { flex-wrap: wrap; justify-content: space-evenly; row-gap: 0.6rem; }
+  .picker select { flex-basis: 100%; margin: 0; }
+  .swatch { width: 2.4rem; height: 2.4rem; }
+}

@@ -5,6 +5,7 @@ svg {
   --belly: #c9d08a;
   --outline: #12301f;
   position: relative;
+  z-index: 2;
   display: block;
   width: 100%;
   overflow: visible;

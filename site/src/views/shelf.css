@@ -28,3 +28,7 @@ small { margin-bottom: 0.25rem; color: var(--mist); font-size: 0.8rem; line-heig
 .tag:enabled { background: var(--gold); color: var(--night); animation: pop 0.4s; }
 
 .returned { border-color: var(--gold); background: #f6c9571a; }
+
+@media (max-width: 64rem) {
+  .shelf { grid-template-columns: repeat(3, minmax(0, 1fr)); }
+}
