@@ -34,7 +34,7 @@ h1 em { color: var(--gold); }
   background: none;
   display: grid;
   /* The table is as large as it can be while the whole scene fits the window's height. */
-  grid-template-columns: minmax(0, max(36rem, (100dvh - 12.5rem) * 1.36)) 24.5rem;
+  grid-template-columns: minmax(0, max(36rem, (100dvh - 12.5rem) * 1.36)) 26rem;
   justify-content: center;
   align-items: start;
   gap: 0.4rem 1.5rem;
@@ -55,6 +55,8 @@ h1 em { color: var(--gold); }
   background: var(--cream);
   color: var(--ink);
 }
+
+dialog.paper { width: 38rem; max-width: calc(100vw - 1rem); }
 
 .paper small, .hint { color: var(--faded-ink); font-size: 0.92rem; line-height: 1.3; }
 

@@ -13,7 +13,7 @@ test "buying the last belonging wins the evening, and each round is accounted fo
   }
 
   expect tab.is_visible("Everything is yours again") and tab.count(css(".kept")) == 0
-  expect tab.is_visible("Evening 1: 6 of 6 things back, after 6 shots.")
+  expect tab.is_visible("6 of 6 things back, after 6 shots on evening 1.")
   expect tab.texts(css(".rounds strong")) == game.rounds.map(round => "{round.price}")
 }
 

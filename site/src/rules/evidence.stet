@@ -35,10 +35,7 @@ fn explain_order(first: Feat, second: Feat, events: [Event]) -> Text {
     (none, none) => account(first, events)
     (some(first_at), some(second_at)) if first_at == second_at =>
       "both happened at event {first_at + 1}, so neither came first"
-    else => {
-      winner = if Clause.precedes(first, second).holds(events) { first } else { second }
-      "{account(winner, events)}, which came first"
-    }
+    else => "{account(first, events)}, and {account(second, events)}"
   }
 }
 

@@ -17,9 +17,9 @@ test "a clause is settled by the event that decides it, and no sooner" {
 test "an explanation names the event that decided the clause" {
   expect explain(:happens(red_banks_twice), shot) == "Red hit its second cushion at event 4."
   expect explain(:precedes(red_banks_twice, blue_moves), shot)
-    == "Blue moved at event 3, which came first."
+    == "Red hit its second cushion at event 4, and blue moved at event 3."
   expect explain(:precedes(blue_moves, green_drops), shot)
-    == "Blue moved at event 3, which came first."
+    == "Blue moved at event 3, and green stayed on the table."
   expect explain(:precedes(Feat { ball: :red, deed: :touches(:blue) }, blue_moves), shot)
     == "Both happened at event 3, so neither came first."
 }

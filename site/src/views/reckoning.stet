@@ -45,8 +45,8 @@ pub view Reckoning() {
         }
       </div>
       <p class="score">
-        "Evening {session.evening}: {session.game.returned.size} of {Belonging.all.size} things back, "
-        "after {session.game.rounds.size.with_noun("shot", "shots")}."
+        "{session.game.returned.size} of {Belonging.all.size} things back, "
+        "after {session.game.rounds.size.with_noun("shot", "shots")} on evening {session.evening}."
       </p>
       if session.game.is_over() { <p class="farewell">"“{farewell(session.game)}”"</p> }
       <ol class="rounds">

@@ -19,6 +19,7 @@ li {
   font-size: 0.92rem;
   line-height: 1.15;
   text-align: center;
+  text-wrap: balance;
 }
 
 small { margin-bottom: 0.25rem; color: var(--mist); font-size: 0.8rem; line-height: 1.1; }
