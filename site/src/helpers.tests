@@ -27,7 +27,8 @@ pub fn after_winning(tables: Int) -> Game {
   var game = Game(1)
   for _ in 0..tables {
     samples = samples_for(1, game.table_number)
-    while game.has_room() and dare_for(game.clauses, samples) is some(dare) {
+    paid = game.paid_clauses()
+    while game.has_room() and dare_for(game.clauses, samples, paid: paid) is some(dare) {
       game.add_clause(dare.clause)
     }
 

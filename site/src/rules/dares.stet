@@ -7,7 +7,7 @@ import ./samples { Sample }
 pub data Dare { clause: Clause, price: Price }
 
 // He likes a clause that rules out about three in four of the shots that are still true.
-pub fn dare_for(clauses: [Clause], samples: [Sample]) -> Dare? {
+pub fn dare_for(clauses: [Clause], samples: [Sample], paid: [Clause] = []) -> Dare? {
   // He quotes the real price, it's a raise, and he has seen the whole claim come true.
   claim if result is some(dare) {
     dare.price == offer(clauses + [dare.clause], samples)
@@ -17,7 +17,8 @@ pub fn dare_for(clauses: [Clause], samples: [Sample]) -> Dare? {
 
   still_true = samples.filter(sample => all_hold(clauses, sample.events))
   wanted = still_true.size.ceil_div(4)
-  clause = try candidates().min_by(it => (times_true([it], still_true) - wanted).abs())
+  fresh = candidates().filter(it => not paid.has(it))
+  clause = try fresh.min_by(it => (times_true([it], still_true) - wanted).abs())
   longer = clauses + [clause]
   price = offer(longer, samples)
   if price <= offer(clauses, samples) or times_true(longer, samples) == 0 { return none }

@@ -15,3 +15,10 @@ test "he has no dare for a claim that he has never seen" {
   feat = Feat { ball: :red, deed: :drops }
   expect dare_for([:happens(feat), :never_happens(feat)], samples_for(1, 1)) is none
 }
+
+test "he doesn't dare a clause that he has paid for" {
+  samples = samples_for(1, 1)
+  favorite = dare_for([], samples) else panic("he had no dare")
+  expect dare_for([], samples, paid: [favorite.clause]) is some(next)
+    and next.clause != favorite.clause
+}

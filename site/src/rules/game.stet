@@ -67,6 +67,11 @@ pub fn Game.round(self) -> Round? {
   if @stage == :judged { @rounds.last() } else { none }
 }
 
+// He pays for a clause only once an evening. Otherwise one easy trick would win every table.
+pub fn Game.paid_clauses(self) -> List<Clause> {
+  @rounds.filter(round => round.verdict == :upheld).flat_map(round => round.clauses)
+}
+
 pub fn Game.add_clause(edit self, clause: Clause) {
   claim if old @stage != :bargaining { identical(self, old self) }
 
@@ -74,7 +79,8 @@ pub fn Game.add_clause(edit self, clause: Clause) {
   claim identical(self, Game { ..old self, clauses: @clauses })
   claim every said in old @clauses { @clauses.has(said) }
 
-  if @has_room() and not @clauses.has(clause) { @clauses.push(clause) }
+  if @clauses.has(clause) or @paid_clauses().has(clause) { return }
+  if @has_room() { @clauses.push(clause) }
 }
 
 pub fn Game.remove_clause(edit self, clause: Clause) {

@@ -1,10 +1,10 @@
-import ./clauses { Feat }
+import ./clauses { Feat, feats_of }
 
 const red_drops = Clause.happens(Feat { ball: :red, deed: :drops })
 const white_drops = Clause.happens(Feat { ball: :white, deed: :drops })
 
 const six_clauses: List<Clause> = [
-  red_drops,
+  :happens(Feat { ball: :white, deed: :touches_any }),
   white_drops,
   :happens(Feat { ball: :blue, deed: :drops }),
   :happens(Feat { ball: :green, deed: :drops }),
@@ -12,24 +12,22 @@ const six_clauses: List<Clause> = [
   :happens(Feat { ball: :green, deed: :touches_any }),
 ]
 
-// Claims that red will drop, and copies one of the crocodile's shots in which it did or didn't.
-fn play_table(edit game: Game, is_true: Bool) {
-  game.add_clause(red_drops)
+// Claims the clause, and copies one of the crocodile's shots in which it did or didn't hold.
+fn play_table(edit game: Game, clause: Clause, is_true: Bool) {
+  game.add_clause(clause)
   game.shake()
   samples = samples_for(game.evening, game.table_number)
-  sample =
-    samples.first_where(it => it.events.has(:pocketing(:red)) == is_true) else panic("no such shot")
-  game.shoot(sample.shot)
+  game.shoot(samples.filter(it => clause.holds(it.events) == is_true)[0].shot)
 }
 
 test "a true claim pays the agreed price, and a false one pays nothing" {
   var game = Game(1)
   price = offer([red_drops], samples_for(1, 1))
-  play_table(edit game, true)
+  play_table(edit game, red_drops, true)
   expect game.teeth == price and price > 0
   game.next_table()
-  play_table(edit game, false)
-  expect game.teeth == price and game.round()?.verdict == :broken(red_drops)
+  play_table(edit game, white_drops, false)
+  expect game.teeth == price and game.round()?.verdict == :broken(white_drops)
 }
 
 test "a claim can't be changed after the handshake, nor a shot taken twice" {
@@ -39,8 +37,8 @@ test "a claim can't be changed after the handshake, nor a shot taken twice" {
   game.add_clause(white_drops)
   game.remove_clause(red_drops)
   expect game.clauses == [red_drops]
-  play_table(edit game, false)
-  play_table(edit game, true)
+  play_table(edit game, red_drops, false)
+  play_table(edit game, red_drops, true)
   expect game.teeth == 0 and game.rounds.size == 1
 }
 
@@ -55,8 +53,8 @@ test "there's no deal, shot or next table without a claim" {
 
 test "an evening has eight tables and three clauses, until the watch and the notebook are back" {
   var game = Game(1)
-  for _ in 0..12 {
-    play_table(edit game, true)
+  for feat in feats_of(:red).reversed() {
+    play_table(edit game, :happens(feat), true)
     game.next_table()
   }
 
@@ -72,4 +70,15 @@ test "an evening has eight tables and three clauses, until the watch and the not
   game.buy(:notebook)
   for clause in six_clauses { game.add_clause(clause) }
   expect game.clauses == six_clauses[..5]
+}
+
+test "a clause that failed can be said again, but not one that he has paid for" {
+  var game = Game(1)
+  play_table(edit game, red_drops, true)
+  game.next_table()
+  play_table(edit game, white_drops, false)
+  game.next_table()
+  game.add_clause(red_drops)
+  game.add_clause(white_drops)
+  expect game.clauses == [white_drops]
 }

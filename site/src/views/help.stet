@@ -46,6 +46,7 @@ view SmallPrint() {
     <li>"“A before B” needs A to happen. B may come later or never, but a tie fails."</li>
     <li>"“Two cushions” means at least two, and the same one may count twice."</li>
     <li>"Two balls touch whichever of them ran into the other."</li>
+    <li>"Once he has paid for a clause, he won’t hear it again that evening."</li>
     <li>"There are no fouls. You may pocket white, and even say so."</li>
   </ul>
 }

@@ -7,7 +7,7 @@ import ../state/session
 import ./sentence { Sentence }
 
 live dare = if session.game.has_room() {
-  dare_for(session.game.clauses, session.samples)
+  dare_for(session.game.clauses, session.samples, paid: session.game.paid_clauses())
 } else {
   none
 }
