@@ -44,3 +44,10 @@ test "every stage fits a phone" {
     expect not tab.overflows_horizontally(css(".slip"))
   }
 }
+
+test "random clicks and keys never break the page" {
+  set_time_limit(120s)
+  tab = open_game()
+  tab.click("Say it")
+  tab.run_random_steps(80)
+}

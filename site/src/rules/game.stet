@@ -67,6 +67,9 @@ pub fn Game.round(self) -> Round? {
   if @stage == :judged { @rounds.last() } else { none }
 }
 
+// What he offers for the claim as it stands.
+fn Game.price(self) -> Price { offer(@clauses, samples_for(@evening, @table_number)) }
+
 // He pays for a clause only once an evening. Otherwise one easy trick would win every table.
 pub fn Game.paid_clauses(self) -> List<Clause> {
   @rounds.filter(round => round.verdict == :upheld).flat_map(round => round.clauses)
@@ -77,10 +80,14 @@ pub fn Game.add_clause(edit self, clause: Clause) {
 
   // The evening and the table stay as they were, and so the samples do too.
   claim identical(self, Game { ..old self, clauses: @clauses })
-  claim every said in old @clauses { @clauses.has(said) }
+  claim @clauses == old @clauses or @clauses == old @clauses + [clause]
+  claim if old @has_room() and not old @paid_clauses().has(clause) { @clauses.has(clause) }
+  claim @price() >= old @price()
 
   if @clauses.has(clause) or @paid_clauses().has(clause) { return }
   if @has_room() { @clauses.push(clause) }
+  spec samples = samples_for(@evening, @table_number)
+  proof offers.adding_a_clause_never_lowers_the_offer(old @clauses, @clauses, samples)
 }
 
 pub fn Game.remove_clause(edit self, clause: Clause) {
@@ -90,16 +97,14 @@ pub fn Game.remove_clause(edit self, clause: Clause) {
 }
 
 pub fn Game.shake(edit self) {
-  spec price = offer(old @clauses, samples_for(old @evening, old @table_number))
-  claim if old @stage == :bargaining and price > 0 {
-    @stage == :aiming(price)
+  claim if old @stage == :bargaining and old @price() > 0 {
+    identical(self, Game { ..old self, stage: :aiming(old @price()) })
   } else {
     identical(self, old self)
   }
 
-  if @stage != :bargaining { return }
-  offered = offer(@clauses, samples_for(@evening, @table_number))
-  if offered > 0 { @stage = :aiming(offered) }
+  price = @price()
+  if @stage == :bargaining and price > 0 { @stage = :aiming(price) }
 }
 
 pub fn Game.shoot(edit self, shot: Shot) {
@@ -120,6 +125,8 @@ pub fn Game.shoot(edit self, shot: Shot) {
 }
 
 pub fn Game.next_table(edit self) {
+  claim if old @stage != :judged { identical(self, old self) }
+
   if @stage != :judged or @is_last_table() { return }
   @table_number += 1
   @stage = :bargaining
@@ -127,6 +134,9 @@ pub fn Game.next_table(edit self) {
 }
 
 pub fn Game.buy(edit self, thing: Belonging) {
+  claim identical(self, Game { ..old self, teeth: @teeth, returned: @returned })
+  claim if thing.ransom <= old @teeth { @has(thing) }
+
   if not @can_buy(thing) { return }
   @teeth -= thing.ransom
   @returned.push(thing)
