@@ -1,4 +1,5 @@
 import test_tabs { css, open_tab }
+import ./helpers { after_winning, open_saved }
 import ./rules/samples { samples_for }
 
 with test_tabs
@@ -87,4 +88,19 @@ test "he warns of a claim that contradicts itself" {
   tab.click("Add")
   expect tab.texts(css(".offer > *")) == ["True in 0 of his 400 shots", "100 teeth"]
   expect tab.has_text(css(".remark"), "It may not even be possible.")
+}
+
+test "a second clause is quoted together with the first" {
+  tab = open_tab("/")
+  tab.click("Add")
+  tab.click("Ball: green")
+  quote = tab.texts(css(".draft small"))
+  tab.click("Add")
+  expect quote == ["Would raise his offer to {tab.texts(css(".offer strong"))[0]}."]
+}
+
+test "late in the evening he still dares only clauses that he'll hear" {
+  tab = open_saved(after_winning(each(3, 7)))
+  for _ in 0..3 { tab.click("Say it") }
+  expect tab.count(css(".clauses li")) == 3
 }

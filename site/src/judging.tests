@@ -25,6 +25,7 @@ test "each clause is marked as the replay settles it, and the outcome waits for 
     "Green stayed on the table.",
   ]
   expect tab.texts(css(".offer > *")) == ["Your claim failed", "No teeth"]
+  expect tab.name_of(css(".failed .mark")) == "False"
   expect tab.is_visible("Next table")
 }
 
@@ -36,6 +37,7 @@ test "a true claim pays what was offered, and the next table starts clean" {
   expect tab.texts(css(".offer strong")) == [offered]
   shoot(tab)
   expect tab.texts(css(".offer > *")) == ["You told him truly", "+{offered}"]
+  expect tab.has_text(css(".remark"), "Take your {offered}.")
 
   tab.click("Next table")
   expect tab.count(css(".clauses li")) == 0 and tab.count(css(".trails")) == 0

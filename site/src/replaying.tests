@@ -13,7 +13,14 @@ fn open_failed_claim() -> BrowserTab {
 test "the events are listed in order, and each takes the table back to its moment" {
   tab = open_failed_claim()
   listed = tab.texts(css(".events li"))
-  expect listed[..3] == ["1 White hits a cushion", "2 White touches blue", "3 Blue hits a cushion"]
+  expect listed == [
+    "1 White hits a cushion",
+    "2 White touches blue",
+    "3 Blue hits a cushion",
+    "4 White is pocketed",
+    "5 Blue hits a cushion",
+  ]
+  expect tab.attribute(css(".white.pocketed"), "transform") == "translate(3 3)"
   expect tab.count(css(".event-number")) == listed.size
 
   tab.click("1 White hits a cushion")

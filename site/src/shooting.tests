@@ -49,6 +49,7 @@ test "keys and buttons adjust the shot, and the angle wraps around" {
   expect direction(tab) == 359.1 and tab.is_visible("rolls 2.6 table lengths")
   for button in ["+1°", "+1°", "−1°", "+0.1°", "+0.1°", "−0.1°"] { tab.click(button) }
   expect direction(tab) == 0.2
+  expect tab.attribute(css(".cue"), "transform")?.contains("rotate(0.2)") == true
 }
 
 test "the guide stops a little after the first event" {
