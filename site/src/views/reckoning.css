@@ -7,10 +7,15 @@ h2, .score, .farewell { text-align: center; }
 .things { display: flex; justify-content: space-evenly; padding: 0.8rem 0; border-radius: 10px; background: #16352c; }
 .kept { filter: grayscale(1); opacity: 0.25; }
 
-.rounds { max-height: 32dvh; overflow-y: auto; padding: 0 0.4rem; font-size: 0.92rem; line-height: 1.25; }
+.rounds { padding: 0 0.4rem; font-size: 0.92rem; line-height: 1.25; }
 .rounds li { display: flex; justify-content: space-between; gap: 1rem; padding-block: 0.3rem; border-top: 1px solid var(--rule); }
 del { color: var(--false); }
 
 label { display: flex; align-items: center; justify-content: space-between; gap: 1rem; }
 input { width: 6rem; }
 form small, footer { margin: 0; }
+
+/* The buttons stay in sight while a long account scrolls behind them. */
+@media (min-height: 36rem) {
+  form { position: sticky; bottom: 0; box-shadow: 0 1.5rem 0 1.5rem var(--cream); }
+}
