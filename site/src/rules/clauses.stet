@@ -44,8 +44,25 @@ fn Feat.steps_needed(self) -> Int {
   if @deed is :cushions(count) { count } else { 1 }
 }
 
-spec fn is_done(feat: Feat, events: [Event]) -> Bool {
-  events.count(event => feat.counts(event)) >= feat.steps_needed()
+// What each phrase means. The claims rely on this, so it shares nothing with the code above.
+pub spec fn is_done(feat: Feat, events: [Event]) -> Bool {
+  ball = feat.ball
+  match feat.deed {
+    :touches_any => any other: Ball { have_touched(ball, other, events) }
+    :touches(other) => have_touched(ball, other, events)
+    :cushions(count) => events.count(event => event == :cushion(ball)) >= count
+    :drops => events.has(:pocketing(ball))
+  }
+}
+
+spec fn have_touched(one: Ball, other: Ball, events: [Event]) -> Bool {
+  events.has(:collision(one, other)) or events.has(:collision(other, one))
+}
+
+proof fn done_means_enough_steps(feat: Feat, events: [Event]) {
+  claim is_done(feat, events) == (events.count(event => feat.counts(event)) >= feat.steps_needed())
+
+  if events.size > 0 { done_means_enough_steps(feat, events[..events.size - 1]) }
 }
 
 // The position of the event that completes the feat, if any does.
@@ -56,8 +73,18 @@ pub fn Feat.done_at(self, events: [Event]) -> Int? {
     is_done(self, events[..seen]) == (result is some(at) and at < seen)
   }
 
+  prove every seen in 0..=events.size {
+    is_done(self, events[..seen]) == (events[..seen].count(it => @counts(it)) >= @steps_needed())
+  } by {
+    done_means_enough_steps(self, events[..seen])
+  }
+
+  proof done_means_enough_steps(self, events)
+
   var steps = 0
   for at, event in events {
+    invariant steps == events[..at].count(it => @counts(it)) and steps < @steps_needed()
+
     if @counts(event) { steps += 1 }
     if steps == @steps_needed() { return at }
   }
@@ -88,6 +115,8 @@ pub fn Clause.holds(self, events: [Event]) -> Bool {
 }
 
 pub fn all_hold(clauses: [Clause], events: [Event]) -> Bool {
+  claim result == every clause in clauses { clause.holds(events) }
+
   clauses.all(clause => clause.holds(events))
 }
 
@@ -97,6 +126,9 @@ pub fn judge(clauses: [Clause], events: [Event]) -> Verdict {
 
   // He never blames a clause that came true, or one that the player didn't say.
   claim if result is :broken(clause) { clauses.has(clause) and not clause.holds(events) }
+
+  // Of those that failed, he names the one that was said first.
+  claim if result is :broken(clause) { clauses.first_where(it => not it.holds(events)) == clause }
 
   for clause in clauses {
     if not clause.holds(events) { return :broken(clause) }

@@ -46,3 +46,9 @@ test "a pocket is neither a cushion nor a touch" {
   expect not Clause.happens(Feat { ball: :white, deed: :cushions(1) }).holds(events)
   expect not Clause.happens(Feat { ball: :white, deed: :touches_any }).holds(events)
 }
+
+test "when both clauses fail, he names the one that was said first" {
+  events: List<Event> = [:collision(:white, :green), :collision(:green, :blue)]
+  expect judge([banks_first, spares_green], events) == :broken(banks_first)
+  expect judge([spares_green, banks_first], events) == :broken(spares_green)
+}
