@@ -1,10 +1,19 @@
 // What the events say about a clause, for a player who is watching the replay.
-import ./clauses { Clause, Feat }
+import ./clauses { Clause, Feat, is_done }
 import ./events { Event }
 import ./wording { capitalized }
 
 // Whether the clause holds, if the events so far have settled that.
 pub fn settled(clause: Clause, so_far: [Event]) -> Bool? {
+  // A clause is settled as soon as anything that it names has been done, and no sooner.
+  claim (result is not none) == match clause {
+    :happens(feat) | :never_happens(feat) => is_done(feat, so_far)
+    :precedes(first, second) => is_done(first, so_far) or is_done(second, so_far)
+  }
+
+  // No promise goes unmarked once it has been kept, and no denial once it has been broken.
+  claim if clause.holds(so_far) != clause.holds([]) { result == clause.holds(so_far) }
+
   is_settled = match clause {
     :happens(feat) | :never_happens(feat) => feat.done_at(so_far) is not none
     :precedes(first, second) =>
@@ -18,6 +27,7 @@ pub fn settled(clause: Clause, so_far: [Event]) -> Bool? {
 pub proof fn what_is_settled_stays_settled(clause: Clause, events: [Event], seen: Size) {
   require seen <= events.size
   claim if settled(clause, events[..seen]) is some(holds) { clause.holds(events) == holds }
+  claim if settled(clause, events[..seen]) is some(holds) { settled(clause, events) == holds }
 }
 
 // A sentence that says what became of the clause, and numbers the events that show it.

@@ -24,6 +24,25 @@ test "an explanation names the event that decided the clause" {
     == "Both happened at event 3, so neither came first."
 }
 
+test "white is said to touch a ball, and the others to move" {
+  white_touches = Clause.happens(Feat { ball: :white, deed: :touches_any })
+  expect explain(white_touches, shot) == "White touched a ball at event 1."
+  expect explain(white_touches, []) == "White touched no ball."
+  expect explain(:happens(blue_moves), shot[..2]) == "Blue never moved."
+}
+
+test "an explanation names the right ball and the right cushion" {
+  red_touches_blue = Clause.happens(Feat { ball: :red, deed: :touches(:blue) })
+  expect explain(red_touches_blue, shot) == "Red touched blue at event 3."
+  expect explain(red_touches_blue, shot[..2]) == "Red never touched blue."
+
+  long_run = List.filled(4, Event.cushion(:green)) + [Event.pocketing(:green)]
+  expect explain(:happens(green_drops), long_run) == "Green was pocketed at event 5."
+  (count, ordinal) = each((1, "first"), (2, "second"), (3, "third"), (4, "fourth"))
+  expect explain(:happens(Feat { ball: :green, deed: :cushions(count) }), long_run)
+    == "Green hit its {ordinal} cushion at event {count}."
+}
+
 test "an explanation says how far a feat fell short" {
   expect explain(:happens(red_banks_twice), shot[..3]) == "Red hit only 1 cushion."
   expect explain(:precedes(red_banks_twice, green_drops), []) == "Red hit no cushion."
