@@ -1,5 +1,5 @@
 // What the crocodile offers for a claim. He pays in teeth, of which he has plenty.
-import ./clauses { Clause, all_hold }
+import ./clauses { Clause, all_hold, judge }
 import ./samples { Sample, sample_count }
 
 pub const top_price = 100
@@ -10,6 +10,9 @@ pub type Price = Int where 0 <= it <= top_price
 const half_price_count = 8
 
 pub fn times_true(clauses: [Clause], samples: [Sample]) -> Size {
+  // His shots are counted by the judge who will rule on the player's.
+  claim result == samples.count(sample => judge(clauses, sample.events) == :upheld)
+
   samples.count(sample => all_hold(clauses, sample.events))
 }
 
@@ -18,12 +21,24 @@ pub fn price_for(count: Size) -> Price {
   claim (result == 0) == (count >= sample_count)
   claim (result == top_price) == (count == 0)
 
+  // It's 2 × (400 − count) / (count + 8), rounded up.
+  claim if count <= 400 { (result - 1) * (count + 8) < 2 * (400 - count) <= result * (count + 8) }
+
   if count >= sample_count { return 0 }
   misses = sample_count - count
   (top_price * half_price_count * misses).ceil_div(sample_count * (count + half_price_count))
 }
 
 pub fn offer(clauses: [Clause], samples: [Sample]) -> Price {
+  // Only the number of his shots that the judge would uphold matters.
+  claim result == price_for(samples.count(sample => judge(clauses, sample.events) == :upheld))
+
+  // He pays nothing only for a sure thing, and his top price only for what he has never seen.
+  claim if samples.size == sample_count {
+    (result == 0) == every sample in samples { all_hold(clauses, sample.events) }
+  }
+  claim (result == top_price) == every sample in samples { not all_hold(clauses, sample.events) }
+
   price_for(times_true(clauses, samples))
 }
 

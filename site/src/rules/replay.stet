@@ -31,7 +31,12 @@ pub fn Beat.place(self) -> Vector {
 
 pub data Replay { start: Frame, beats: List<Beat> }
 
-pub fn Replay.events(self) -> List<Event> { @beats.map(beat => beat.event) }
+pub fn Replay.events(self) -> List<Event> {
+  // The judge is given every event that the replay shows, in its order.
+  claim result.size == @beats.size and every at, beat in @beats { result[at] == beat.event }
+
+  @beats.map(beat => beat.event)
+}
 
 // How many events have happened by this moment.
 pub fn Replay.count_by(self, progress: F64) -> Size {

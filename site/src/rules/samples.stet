@@ -18,6 +18,11 @@ pub fn layout_for(evening: Int, table_number: Int) -> Layout {
 pub fn samples_for(evening: Int, table_number: Int) -> List<Sample> {
   claim result.size == sample_count
 
+  // Each sample tells what its own shot does on the player's table.
+  claim every sample in result {
+    sample.events == physics.play(layout_for(evening, table_number), sample.shot).events()
+  }
+
   layout = layout_for(evening, table_number)
   var rng = random.stream(evening, 2 * table_number + 1), samples = List<Sample>()
   for _ in 0..sample_count {
