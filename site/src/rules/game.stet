@@ -51,7 +51,12 @@ fn clauses_with(returned: [Belonging]) -> Int {
   if returned.has(:notebook) { 5 } else { 3 }
 }
 
-pub fn Game.new(evening: Evening) -> Game { Game { evening } }
+pub fn Game.new(evening: Evening) -> Game {
+  claim result.evening == evening and result.table_number == 1 and result.stage == :bargaining
+  claim result.clauses.is_empty() and result.returned.is_empty() and result.teeth == 0
+
+  Game { evening }
+}
 
 pub fn Game.table_count(self) -> Int { tables_with(@returned) }
 pub fn Game.clause_limit(self) -> Int { clauses_with(@returned) }
@@ -70,8 +75,14 @@ pub fn Game.round(self) -> Round? {
 // What he offers for the claim as it stands.
 fn Game.price(self) -> Price { offer(@clauses, samples_for(@evening, @table_number)) }
 
+spec fn was_paid(clause: Clause, rounds: [Round]) -> Bool {
+  any round in rounds { round.verdict == :upheld and round.clauses.has(clause) }
+}
+
 // He pays for a clause only once an evening. Otherwise one easy trick would win every table.
 pub fn Game.paid_clauses(self) -> List<Clause> {
+  claim every clause: Clause { result.has(clause) == was_paid(clause, @rounds) }
+
   @rounds.filter(round => round.verdict == :upheld).flat_map(round => round.clauses)
 }
 
@@ -84,6 +95,11 @@ pub fn Game.add_clause(edit self, clause: Clause) {
   claim if old @has_room() and not old @paid_clauses().has(clause) { @clauses.has(clause) }
   claim @price() >= old @price()
 
+  // He hears a clause unless the slip is full, it's there already, or he has paid for it.
+  spec is_full = old @clauses.size >= if old @returned.has(:notebook) { 5 } else { 3 }
+  spec is_new = not old @clauses.has(clause) and not was_paid(clause, old @rounds)
+  claim (@clauses != old @clauses) == (old @stage == :bargaining and not is_full and is_new)
+
   if @clauses.has(clause) or @paid_clauses().has(clause) { return }
   if @has_room() { @clauses.push(clause) }
   spec samples = samples_for(@evening, @table_number)
@@ -91,7 +107,11 @@ pub fn Game.add_clause(edit self, clause: Clause) {
 }
 
 pub fn Game.remove_clause(edit self, clause: Clause) {
-  claim if old @stage != :bargaining { identical(self, old self) }
+  claim if old @stage == :bargaining {
+    identical(self, Game { ..old self, clauses: old @clauses.filter(said => said != clause) })
+  } else {
+    identical(self, old self)
+  }
 
   if @stage == :bargaining { @clauses.retain(said => said != clause) }
 }
@@ -116,6 +136,13 @@ pub fn Game.shoot(edit self, shot: Shot) {
     identical(self, old self)
   }
 
+  // The round keeps what was said, agreed and shot, since the replay and the account show those.
+  claim if old @stage is :aiming(agreed) {
+    @round() == Round { clauses: @clauses, price: agreed, shot, verdict: judge(@clauses, events) }
+      and @rounds[..@rounds.size - 1] == old @rounds
+      and identical(self, Game { ..old self, stage: :judged, rounds: @rounds, teeth: @teeth })
+  }
+
   :aiming(price) = @stage else return
   replay = physics.play(layout_for(@evening, @table_number), shot)
   round = Round { clauses: @clauses, price, shot, verdict: judge(@clauses, replay.events()) }
@@ -125,7 +152,17 @@ pub fn Game.shoot(edit self, shot: Shot) {
 }
 
 pub fn Game.next_table(edit self) {
-  claim if old @stage != :judged { identical(self, old self) }
+  spec last_table = if old @returned.has(:watch) { 10 } else { 8 }
+  claim if old @stage == :judged and old @table_number < last_table {
+    identical(self, Game {
+      ..old self,
+      table_number: @table_number,
+      stage: :bargaining,
+      clauses: [],
+    }) and @table_number == old @table_number + 1
+  } else {
+    identical(self, old self)
+  }
 
   if @stage != :judged or @is_last_table() { return }
   @table_number += 1
@@ -136,6 +173,11 @@ pub fn Game.next_table(edit self) {
 pub fn Game.buy(edit self, thing: Belonging) {
   claim identical(self, Game { ..old self, teeth: @teeth, returned: @returned })
   claim if thing.ransom <= old @teeth { @has(thing) }
+  claim if thing.ransom <= old @teeth and not old @returned.has(thing) {
+    @returned == old @returned + [thing] and @teeth == old @teeth - thing.ransom
+  } else {
+    identical(self, old self)
+  }
 
   if not @can_buy(thing) { return }
   @teeth -= thing.ransom

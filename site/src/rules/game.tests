@@ -82,3 +82,39 @@ test "a clause that failed can be said again, but not one that he has paid for" 
   game.add_clause(white_drops)
   expect game.clauses == [white_drops]
 }
+
+test "an evening keeps its number to the tenth table, and each round keeps its claim and shot" {
+  var game = Game(77)
+  feats = feats_of(:red).reversed() + feats_of(:blue)
+  for table_number in 1..=10 {
+    clause = Clause.happens(feats[table_number - 1])
+    samples = samples_for(77, table_number)
+    expect not game.is_over()
+    play_table(edit game, clause, true)
+    expect game.evening == 77 and game.table_number == table_number
+    expect game.round() == Round {
+      clauses: [clause],
+      price: offer([clause], samples),
+      shot: samples.filter(it => clause.holds(it.events))[0].shot,
+      verdict: :upheld,
+    }
+
+    if table_number == 8 {
+      expect game.is_over()
+      game.buy(:watch)
+    }
+
+    game.next_table()
+  }
+
+  expect game.is_over() and not game.is_won()
+  expect game.table_number == 10 and game.stage == :judged
+}
+
+test "removing a clause leaves the others in their order" {
+  var game = Game(1)
+  for clause in six_clauses[..3] { game.add_clause(clause) }
+  game.remove_clause(red_drops)
+  game.remove_clause(six_clauses[0])
+  expect game.clauses == six_clauses[1..3]
+}
