@@ -15,6 +15,9 @@ pub fn dare_for(clauses: [Clause], samples: [Sample], paid: [Clause] = []) -> Da
       and times_true(clauses + [dare.clause], samples) > 0
   }
 
+  // It's a clause that he'll hear.
+  claim if result is some(dare) { not paid.has(dare.clause) and not clauses.has(dare.clause) }
+
   still_true = samples.filter(sample => all_hold(clauses, sample.events))
   wanted = still_true.size.ceil_div(4)
   fresh = candidates().filter(it => not paid.has(it))

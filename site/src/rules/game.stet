@@ -40,6 +40,13 @@ pub type Game {
   claim @teeth + @returned.sum(thing => thing.ransom) == @rounds.sum(round => round.winnings())
   // allow(slow-guard): There are only six belongings.
   claim every thing in @returned { @returned.count(other => other == thing) <= 1 }
+  // He never hears a clause that he has paid for, and so never pays for one twice.
+  // allow(slow-guard): An evening has at most ten rounds of five clauses.
+  claim @stage == :judged or every clause in @clauses { not was_paid(clause, @rounds) }
+  // allow(slow-guard): The same limits apply.
+  claim every at, round in @rounds {
+    every clause in round.clauses { not was_paid(clause, @rounds[..at]) }
+  }
 
 pub Game is Json
 

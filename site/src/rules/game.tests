@@ -1,3 +1,4 @@
+import json
 import ./clauses { Feat, feats_of }
 
 const red_drops = Clause.happens(Feat { ball: :red, deed: :drops })
@@ -117,4 +118,35 @@ test "removing a clause leaves the others in their order" {
   game.remove_clause(red_drops)
   game.remove_clause(six_clauses[0])
   expect game.clauses == six_clauses[1..3]
+}
+
+// The first release wrote this, after a win at each of two tables.
+const first_release_save = `{"evening":1,"table_number":3,"stage":"bargaining","clauses":[],`
+  + `"rounds":[{"clauses":[{"precedes":[{"ball":"red","deed":{"cushions":2}},`
+  + `{"ball":"blue","deed":"touches_any"}]},{"happens":{"ball":"green","deed":{"cushions":1}}},`
+  + `{"never_happens":{"ball":"red","deed":{"cushions":3}}}],"price":53,`
+  + `"shot":{"angle":3286,"power":25},"verdict":"upheld"},`
+  + `{"clauses":[{"precedes":[{"ball":"green","deed":{"cushions":2}},`
+  + `{"ball":"red","deed":"touches_any"}]},{"happens":{"ball":"white","deed":{"touches":"blue"}}},`
+  + `{"never_happens":{"ball":"white","deed":{"touches":"green"}}}],"price":53,`
+  + `"shot":{"angle":306,"power":34},"verdict":"upheld"}],"returned":[],"teeth":106}`
+
+test "an old save still loads, and its moves give the same game today" {
+  saved = json.decode<Game>(first_release_save)
+  var game = Game(1)
+  for round in saved.rounds {
+    for clause in round.clauses { game.add_clause(clause) }
+    game.shake()
+    game.shoot(round.shot)
+    game.next_table()
+  }
+
+  expect game == saved and game.teeth == 106
+}
+
+test "a save can't bring back a clause that he has paid for" {
+  fresh = `"clauses":[{"happens":{"ball":"green","deed":{"cushions":2}}}]`
+  paid = `"clauses":[{"happens":{"ball":"green","deed":{"cushions":1}}}]`
+  expect json.try_decode<Game>(first_release_save.replace(`"clauses":[]`, fresh)) is not none
+  expect json.try_decode<Game>(first_release_save.replace(`"clauses":[]`, paid)) is none
 }
