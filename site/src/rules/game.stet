@@ -47,8 +47,46 @@ pub type Game {
   claim every at, round in @rounds {
     every clause in round.clauses { not was_paid(clause, @rounds[..at]) }
   }
+  // No move, even one that's added later, changes the evening or what has been played or bought.
+  claim every method {
+    @evening == old @evening
+      and @rounds.starts_with(old @rounds)
+      and @returned.starts_with(old @returned)
+  }
+  // The only way out of a handshake is the shot, on the terms that were agreed.
+  claim every method {
+    if old @stage is :aiming(agreed) {
+      @clauses == old @clauses
+        and @table_number == old @table_number
+        and (@stage == old @stage or @round()?.price == agreed)
+    }
+  }
+  // A new game is honest, and no move makes it otherwise.
+  claim every method {
+    if is_honest(old self) { is_honest(self) }
+  }
 
 pub Game is Json
+
+// Every price is his offer on its own table, and every verdict is the judge's on the shot that was
+// kept. This isn't one of the type's claims, since loading a save would then replay 4,000 shots.
+spec fn is_honest(game: Game) -> Bool {
+  is_present_honest = match game.stage {
+    :bargaining => true
+    :aiming(price) => price == offer(game.clauses, samples_for(game.evening, game.table_number))
+    :judged => game.rounds.last()?.clauses == game.clauses
+  }
+
+  is_present_honest and every table_number in 1..=game.rounds.size {
+    is_honest_round(game.rounds[table_number - 1], game.evening, table_number)
+  }
+}
+
+spec fn is_honest_round(round: Round, evening: Evening, table_number: Int) -> Bool {
+  events = physics.play(layout_for(evening, table_number), round.shot).events()
+  round.verdict == judge(round.clauses, events)
+    and round.price == offer(round.clauses, samples_for(evening, table_number))
+}
 
 fn tables_with(returned: [Belonging]) -> Int {
   if returned.has(:watch) { 10 } else { 8 }
@@ -61,6 +99,7 @@ fn clauses_with(returned: [Belonging]) -> Int {
 pub fn Game.new(evening: Evening) -> Game {
   claim result.evening == evening and result.table_number == 1 and result.stage == :bargaining
   claim result.clauses.is_empty() and result.returned.is_empty() and result.teeth == 0
+  claim is_honest(result)
 
   Game { evening }
 }
