@@ -4,7 +4,7 @@ import json
 import test_tabs { BrowserTab, css, open_blank_tab, open_tab, wait }
 import ./rules/clauses { all_hold }
 import ./rules/dares { dare_for }
-import ./rules/game { Game }
+import ./rules/game { Evening, Game }
 import ./rules/samples { samples_for }
 
 pub fn open_game() -> BrowserTab {
@@ -21,12 +21,12 @@ pub fn open_saved(game: Game) -> BrowserTab {
   tab
 }
 
-// Evening 1, after taking all of his dares at this many tables and copying one of his shots at
+// An evening, after taking all of his dares at this many tables and copying one of his shots at
 // each.
-pub fn after_winning(tables: Int) -> Game {
-  var game = Game(1)
+pub fn after_winning(tables: Int, evening: Evening = 1) -> Game {
+  var game = Game(evening)
   for _ in 0..tables {
-    samples = samples_for(1, game.table_number)
+    samples = samples_for(evening, game.table_number)
     paid = game.paid_clauses()
     while game.has_room() and dare_for(game.clauses, samples, paid: paid) is some(dare) {
       game.add_clause(dare.clause)

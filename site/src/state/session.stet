@@ -21,6 +21,9 @@ pub live times_true = offers.times_true(@game.clauses, @samples)
 pub live true_samples = @samples.filter(sample => all_hold(@game.clauses, sample.events))
 pub live offer = offers.offer(@game.clauses, @samples)
 
+// The game works out its price afresh at the handshake, and it has to be the one that was shown.
+tested claim if @game.stage is :aiming(agreed) { agreed == @offer }
+
 pub fn add_clause(clause: Clause) { @saved.change(it => it.add_clause(clause)) }
 pub fn remove_clause(clause: Clause) { @saved.change(it => it.remove_clause(clause)) }
 pub fn shake() { @saved.change(it => it.shake()) }

@@ -1,0 +1,131 @@
+// What the page shows has to come from the table that's being played. The other page tests stay
+// on evening 1, and mostly on its first table, where a mix-up can't be seen.
+import test_tabs { BrowserTab, css, wait }
+import ./helpers { after_winning, open_game, open_saved, say, shoot }
+import ./rules/events { Ball, Event }
+import ./rules/game { Game }
+import ./rules/physics
+import ./rules/samples { layout_for, samples_for }
+import ./rules/shot { Shot }
+import ./rules/wording { capitalized, event_text }
+
+with test_tabs
+
+// The claim is "red moves", and "white is not pocketed".
+fn is_true(events: [Event]) -> Bool {
+  events.any(event => event.involves(:red)) and not events.has(:pocketing(:white))
+}
+
+fn say_the_claim(tab: BrowserTab) {
+  say(tab, "red", "moves")
+  say(tab, "white", "is pocketed", timing: "never happens")
+}
+
+fn expect_balls_of(tab: BrowserTab, evening: Int, table_number: Int) {
+  for ball in Ball.all {
+    spot = layout_for(evening, table_number).spot(ball)
+    expect tab.attribute(css(".ball.{ball.name}"), "transform")
+      == "translate({spot.x.round_to(1)} {spot.y.round_to(1)})"
+  }
+}
+
+// Says the claim, and reads back the balls, the offer, the scales and the trails.
+fn expect_bargaining_at(tab: BrowserTab, evening: Int, table_number: Int) {
+  samples = samples_for(evening, table_number)
+  count = samples.count(it => is_true(it.events))
+  price = (2 * (400 - count)).ceil_div(count + 8)
+
+  say_the_claim(tab)
+  expect_balls_of(tab, evening, table_number)
+  expect tab.texts(css(".offer > *")) == ["True in {count} of his 400 shots", "{price} teeth"]
+  expect tab.has_text(css(".remark"), " {count} times")
+  expect tab.count(css(".scale.lit")) == count
+  for index, sample in samples[..20] {
+    expect (tab.count(css(".scale.lit:nth-child({index + 1})")) == 1) == is_true(sample.events)
+  }
+
+  trails = samples[380..].filter(it => is_true(it.events)).map(sample => {
+    replay = physics.play(layout_for(evening, table_number), sample.shot)
+    "M" + replay.path(:red, 1.0).map(at => at.svg_point()).join(" ")
+  })
+
+  expect not trails.is_empty()
+  expect tab.attribute(css(".batch:last-child .red"), "d") == trails.join(" ")
+
+  tab.click("Shake on it")
+  expect tab.texts(css(".offer > *")) == ["Agreed, if it all comes true", "{price} teeth"]
+}
+
+test "the offer, the scales, the trails and the handshake are this table's, on any evening" {
+  (evening, tables_won) = each((2, 0), (4, 2), (9998, 5))
+  expect_bargaining_at(
+    open_saved(after_winning(tables_won, evening: evening)),
+    evening,
+    tables_won + 1,
+  )
+}
+
+test "they follow the player to another evening, and on to its next table" {
+  tab = open_game()
+  tab.click("Evening 1")
+  tab.type("Number of the next evening", "318")
+  tab.click("Start afresh")
+  expect tab.is_visible("Evening 318")
+  expect_bargaining_at(tab, 318, 1)
+  shoot(tab)
+  expect tab.is_visible("Your claim failed")
+  tab.click("Next table")
+  expect_bargaining_at(tab, 318, 2)
+}
+
+test "on a later evening, he shakes on the price of his dare, and pays it" {
+  tab = open_saved(after_winning(1, evening: 52))
+  var dared = List<Text>()
+  for _ in 0..3 {
+    dared = tab.texts(css(".dare strong"))
+    tab.click("Say it")
+  }
+
+  tab.click("Shake on it")
+  expect tab.texts(css(".offer strong")) == dared
+
+  // This is the game in which the same dares were taken, and then one of his own shots.
+  won = after_winning(2, evening: 52)
+  aim(tab, won.rounds[1].shot)
+  shoot(tab)
+  expect tab.texts(css(".offer > *")) == ["You told him truly", "+{dared[0]}"]
+  expect tab.texts(css(".tally strong")) == ["{won.teeth} teeth"]
+}
+
+// A fresh page aims at 0°.
+fn aim(tab: BrowserTab, shot: Shot) {
+  (degrees, key) = if shot.angle < 1800 {
+    (shot.angle / 10, "right")
+  } else {
+    (360 - shot.angle / 10, "left")
+  }
+
+  for _ in 0..degrees { tab.press(key) }
+  for _ in 0..shot.angle % 10 { tab.press("shift+right") }
+  tab.type("Power", "{shot.power}")
+}
+
+test "the replay is of the shot that was taken on this table, even after a reload" {
+  tab = open_saved(after_winning(2, evening: 640))
+  say_the_claim(tab)
+  tab.click("Shake on it")
+  shot = Shot { angle: 3573, power: 44 }
+  aim(tab, shot)
+  shoot(tab)
+
+  events = physics.play(layout_for(640, 3), shot).events()
+  var listed = List<Text>()
+  for at, event in events { listed.push("{at + 1} {capitalized(event_text(event))}") }
+  expect tab.texts(css(".events li")) == listed
+  tab.reload()
+  expect tab.texts(css(".events li")) == listed
+  expect tab.is_visible("You told him truly") == is_true(events)
+  expect (tab.count(css(".held")) == 2) == is_true(events)
+  tab.type("Moment of the replay", "0")
+  expect_balls_of(tab, 640, 3)
+}
