@@ -32,6 +32,22 @@ test "winnings can't be seen or spent until the balls stop" {
   expect tab.is_disabled("House key: Pay 90 teeth")
 }
 
+test "spending in a second tab while the balls roll doesn't leave the first in debt" {
+  first = open_game()
+  say(first, "white", "is pocketed")
+  say(first, "blue", "moves")
+  say(first, "red", "moves", timing: "never happens")
+  first.click("Shake on it")
+  second = open_game()
+  first.click("Shoot")
+  wait(1s)
+  second.click("Left boot: Pay 10 teeth")
+  wait(1s)
+  expect first.is_visible("At stake") and tally(first) == ["Table 1 of 8", "0 teeth"]
+  wait(6s)
+  expect tally(first) == tally(second) and first.texts(css(".returned b")) == ["Left boot"]
+}
+
 test "the notebook and the watch do what their labels say" {
   tab = open_saved(after_winning(3))
   tab.click("Notebook: Pay 25 teeth")

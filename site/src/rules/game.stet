@@ -118,6 +118,18 @@ pub fn Game.round(self) -> Round? {
   if @stage == :judged { @rounds.last() } else { none }
 }
 
+// The player's teeth without what this table's shot won, which another tab may already have spent.
+pub fn Game.teeth_without_winnings(self) -> Int {
+  claim 0 <= result <= @teeth
+  claim if @round() is some(round) and round.verdict == :upheld {
+    if round.price <= @teeth { result + round.price == @teeth } else { result == 0 }
+  } else {
+    result == @teeth
+  }
+
+  max(@teeth - (@round()?.winnings() else 0), 0)
+}
+
 // What he offers for the claim as it stands.
 fn Game.price(self) -> Price { offer(@clauses, samples_for(@evening, @table_number)) }
 

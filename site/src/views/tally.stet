@@ -4,7 +4,7 @@ import ../state/playback
 import ../state/session
 
 // A shot is paid for as it's struck, but the player shouldn't learn that until the balls stop.
-live unrevealed = if playback.is_in_suspense { session.game.round()?.winnings() else 0 } else { 0 }
+live teeth = if playback.is_in_suspense { session.game.teeth_without_winnings() } else { session.game.teeth }
 
 pub view Tally() {
   <p class="tally">
@@ -13,7 +13,7 @@ pub view Tally() {
       <svg viewBox="0 0 12 20" width="12" aria-hidden="true">
         <path d="M1 2 Q6 -1 11 2 Q12 13 4 20 Q4 10 1 2" fill="#f7eed8"/>
       </svg>
-      {teeth_text(session.game.teeth - @unrevealed)}
+      {teeth_text(@teeth)}
     </strong>
   </p>
 }
