@@ -1,4 +1,5 @@
 import random
+import ./clauses { Clause, Feat }
 
 // White, red and blue are in a line, and green is out of the way.
 const lined_up = Layout {
@@ -90,4 +91,72 @@ test "each event is a real contact, in order, and turns just its own balls" (
 
     previous = frame
   }
+}
+
+fn energy(frame: Frame) -> F64 { frame.bodies.sum(body => body.velocity.dot(body.velocity)) }
+
+fn momentum(frame: Frame) -> Vector {
+  var total = Vector {}
+  for body in frame.bodies { total += body.velocity }
+  total
+}
+
+test "no ball jumps, a collision loses nothing, and a cushion takes 15%" (seed: u32, shot: Shot) {
+  replay = play_anywhere(seed, shot)
+  var before = replay.start
+  for beat in replay.beats {
+    after = beat.frame
+    for ball in Ball.all {
+      rolled = before.body(ball).velocity * (after.progress - before.progress)
+      expect (before.body(ball).position + rolled - after.body(ball).position).length() < 1e-6
+      expect after.body(ball).is_pocketed
+        == (before.body(ball).is_pocketed or beat.event == :pocketing(ball))
+    }
+
+    match beat.event {
+      :collision(striker, struck) => {
+        expect energy(after).is_near(energy(before), 1e-3)
+        expect (momentum(after) - momentum(before)).length() < 1e-6
+
+        // The push is along the line between their centers, and the striker came in the faster.
+        line = after.body(struck).position - after.body(striker).position
+        push = after.body(struck).velocity - before.body(struck).velocity
+        expect push.dot(line).is_near(push.length() * line.length(), 1e-6)
+        expect (before.body(striker).velocity + before.body(struck).velocity).dot(line) > -1e-6
+      }
+      :cushion(ball) => {
+        (arrival, departure) = (before.body(ball).velocity, after.body(ball).velocity)
+        expect departure.x.abs().is_near(0.85 * arrival.x.abs(), 1e-6)
+        expect departure.y.abs().is_near(0.85 * arrival.y.abs(), 1e-6)
+        expect (departure.x * arrival.x < 0.0) != (departure.y * arrival.y < 0.0)
+      }
+      :pocketing(ball) => expect after.body(ball).velocity == Vector {}
+    }
+
+    before = after
+  }
+}
+
+test "the judge says that a ball moved just when it's seen to leave its spot" (
+  seed: u32,
+  shot: Shot,
+) {
+  replay = play_anywhere(seed, shot)
+  for ball in [Ball.red, Ball.blue, Ball.green] {
+    expect Clause.happens(Feat { ball, deed: :touches_any }).holds(replay.events())
+      == (replay.frame_at(1.0).body(ball).position != replay.start.body(ball).position)
+  }
+}
+
+test "each of the six pockets takes a ball" {
+  (x, y) = (each(0.0, 400.0, 800.0), each(0.0, 400.0))
+  layout = Layout {
+    white: Vector { x: 400.0, y: 200.0 },
+    red: Vector { x: 100.0, y: 200.0 },
+    blue: Vector { x: 200.0, y: 200.0 },
+    green: Vector { x: 700.0, y: 200.0 },
+  }
+
+  angle = shot.nearest_angle((Vector { x, y } - layout.white).degrees())
+  expect play(layout, Shot { angle, power: 10 }).events() == [:pocketing(:white)]
 }
