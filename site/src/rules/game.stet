@@ -107,11 +107,23 @@ pub fn Game.new(evening: Evening) -> Game {
 pub fn Game.table_count(self) -> Int { tables_with(@returned) }
 pub fn Game.clause_limit(self) -> Int { clauses_with(@returned) }
 pub fn Game.has(self, thing: Belonging) -> Bool { @returned.has(thing) }
-pub fn Game.is_won(self) -> Bool { Belonging.all.all(thing => @has(thing)) }
 pub fn Game.is_last_table(self) -> Bool { @table_number == @table_count() }
-pub fn Game.is_over(self) -> Bool { @is_won() or (@is_last_table() and @stage == :judged) }
 pub fn Game.has_room(self) -> Bool { @stage == :bargaining and @clauses.size < @clause_limit() }
 pub fn Game.can_buy(self, thing: Belonging) -> Bool { not @has(thing) and thing.ransom <= @teeth }
+
+pub fn Game.is_won(self) -> Bool {
+  claim result == every thing: Belonging { @returned.has(thing) }
+
+  Belonging.all.all(thing => @has(thing))
+}
+
+pub fn Game.is_over(self) -> Bool {
+  // The evening goes on for as long as there's a shot to take and a thing to buy back.
+  spec shots = if @returned.has(:watch) { 10 } else { 8 }
+  claim (not result) == (@rounds.size < shots and any thing: Belonging { not @returned.has(thing) })
+
+  @is_won() or (@is_last_table() and @stage == :judged)
+}
 
 // This table's round, once its shot has been taken.
 pub fn Game.round(self) -> Round? {
