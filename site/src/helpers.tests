@@ -2,7 +2,7 @@
 // (552.8, 319.9), blue is at (77.6, 199.5) and green is at (440.9, 103.9).
 import json
 import test_tabs { BrowserTab, css, open_blank_tab, open_tab, wait }
-import ./rules/clauses { all_hold }
+import ./rules/clauses { Clause, all_hold }
 import ./rules/dares { dare_for }
 import ./rules/game { Evening, Game }
 import ./rules/samples { samples_for }
@@ -22,18 +22,19 @@ pub fn open_saved(game: Game) -> BrowserTab {
 }
 
 // An evening, after taking all of his dares at this many tables and copying one of his shots at
-// each.
-pub fn after_winning(tables: Int, evening: Evening = 1) -> Game {
+// each. The clauses in `unsaid` are left for the test to say.
+pub fn after_winning(tables: Int, evening: Evening = 1, unsaid: [Clause] = [], buys_watch: Bool = false) -> Game {
   var game = Game(evening)
   for _ in 0..tables {
     samples = samples_for(evening, game.table_number)
-    paid = game.paid_clauses()
+    paid = game.paid_clauses() + unsaid
     while game.has_room() and dare_for(game.clauses, samples, paid: paid) is some(dare) {
       game.add_clause(dare.clause)
     }
 
     game.shake()
     game.shoot(samples.filter(it => all_hold(game.clauses, it.events))[0].shot)
+    if buys_watch and game.is_last_table() { game.buy(:watch) }
     game.next_table()
   }
 

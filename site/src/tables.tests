@@ -2,8 +2,9 @@
 // on evening 1, and mostly on its first table, where a mix-up can't be seen.
 import test_tabs { BrowserTab, css, wait }
 import ./helpers { after_winning, open_game, open_saved, say, shoot }
+import ./rules/clauses { Clause, Feat }
 import ./rules/events { Ball, Event }
-import ./rules/game { Game }
+import ./rules/game { Evening }
 import ./rules/physics
 import ./rules/samples { layout_for, samples_for }
 import ./rules/shot { Shot }
@@ -11,7 +12,23 @@ import ./rules/wording { capitalized, event_text }
 
 with test_tabs
 
-// The claim is "red moves", and "white is not pocketed".
+const five_clauses: List<Clause> = [
+  :happens(Feat { ball: :red, deed: :touches_any }),
+  :never_happens(Feat { ball: :white, deed: :drops }),
+  :happens(Feat { ball: :white, deed: :cushions(1) }),
+  :never_happens(Feat { ball: :blue, deed: :touches_any }),
+  :never_happens(Feat { ball: :green, deed: :touches_any }),
+]
+
+fn open_table(evening: Evening, table_number: Int) -> BrowserTab {
+  open_saved(
+    after_winning(table_number - 1, evening: evening, unsaid: five_clauses, buys_watch: true)
+  )
+}
+
+fn price_of(count: Int) -> Int { (2 * (400 - count)).ceil_div(count + 8) }
+
+// Most of these tests claim the first two: red moves, and white is not pocketed.
 fn is_true(events: [Event]) -> Bool {
   events.any(event => event.involves(:red)) and not events.has(:pocketing(:white))
 }
@@ -33,7 +50,7 @@ fn expect_balls_of(tab: BrowserTab, evening: Int, table_number: Int) {
 fn expect_bargaining_at(tab: BrowserTab, evening: Int, table_number: Int) {
   samples = samples_for(evening, table_number)
   count = samples.count(it => is_true(it.events))
-  price = (2 * (400 - count)).ceil_div(count + 8)
+  price = price_of(count)
 
   say_the_claim(tab)
   expect_balls_of(tab, evening, table_number)
@@ -57,12 +74,43 @@ fn expect_bargaining_at(tab: BrowserTab, evening: Int, table_number: Int) {
 }
 
 test "the offer, the scales, the trails and the handshake are this table's, on any evening" {
-  (evening, tables_won) = each((2, 0), (4, 2), (9998, 5))
-  expect_bargaining_at(
-    open_saved(after_winning(tables_won, evening: evening)),
-    evening,
-    tables_won + 1,
+  (evening, table_number) = each((2, 1), (4, 3), (13, 9), (9999, 10))
+  expect_bargaining_at(open_table(evening, table_number), evening, table_number)
+}
+
+test "the compass points along just the shots in which the whole claim came true" {
+  tab = open_table(27, 3)
+  tab.click("Compass: Pay 30 teeth")
+  say_the_claim(tab)
+  tab.click("Shake on it")
+
+  shots = samples_for(27, 3).filter(it => is_true(it.events)).map(it => it.shot)
+  expect tab.count(css(".bearing")) == shots.size
+  for index, shot in shots[..5] {
+    ray = css(".bearing:nth-child({index + 1})")
+    expect tab.attribute(ray, "transform") == "rotate({F64(shot.angle) / 10.0})"
+    expect tab.attribute(ray, "d") == "M26 0 h{2 * shot.power}"
+  }
+}
+
+test "with the notebook, the fourth and fifth clauses count toward the offer too" {
+  tab = open_table(8, 2)
+  tab.click("Notebook: Pay 25 teeth")
+  say_the_claim(tab)
+  say(tab, "white", "hits a cushion")
+  say(tab, "blue", "moves", timing: "never happens")
+  say(tab, "green", "moves", timing: "never happens")
+
+  count = samples_for(8, 2).count(
+    it => is_true(it.events)
+      and it.events.has(:cushion(:white))
+      and not it.events.any(event => event.involves(:blue) or event.involves(:green))
   )
+  expect tab.texts(css(".offer > *"))
+    == ["True in {count} of his 400 shots", "{price_of(count)} teeth"]
+  expect tab.count(css(".scale.lit")) == count
+  tab.click("Shake on it")
+  expect tab.texts(css(".offer strong")) == ["{price_of(count)} teeth"]
 }
 
 test "they follow the player to another evening, and on to its next table" {
@@ -111,7 +159,7 @@ fn aim(tab: BrowserTab, shot: Shot) {
 }
 
 test "the replay is of the shot that was taken on this table, even after a reload" {
-  tab = open_saved(after_winning(2, evening: 640))
+  tab = open_table(640, 3)
   say_the_claim(tab)
   tab.click("Shake on it")
   shot = Shot { angle: 3573, power: 44 }
