@@ -1,5 +1,5 @@
 import test_tabs { css, open_tab }
-import ./helpers { after_winning, open_saved }
+import ./helpers { after_winning, open_saved, say }
 import ./rules/samples { samples_for }
 
 with test_tabs
@@ -31,6 +31,34 @@ test "the offer is the one that was promised, and comes from his samples" {
   tab.click("Add")
   expect tab.texts(css(".offer > *")) == ["True in {count} of his 400 shots", "{price} teeth"]
   expect tab.count(css(".scale")) == 400 and tab.count(css(".scale.lit")) == count
+}
+
+test "each half of a 'before' has its own ball and deed" {
+  tab = open_tab("/")
+  tab.click("before…")
+  tab.click("Ball: white")
+  tab.type("What it does", "touches green")
+  tab.click("Later ball: red")
+  tab.type("What it does later", "is pocketed")
+  tab.click("Add")
+  expect tab.texts(css(".clauses li")) == ["White touches green before red is pocketed"]
+}
+
+test "removing a clause takes off that one, and the offer goes back to what it was" {
+  tab = open_tab("/")
+  say(tab, "red", "moves")
+  offered = tab.texts(css(".offer > *"))
+  say(tab, "blue", "moves")
+  expect tab.texts(css(".offer > *")) != offered
+  tab.click("Remove: blue moves")
+  expect tab.texts(css(".clauses li")) == ["Red moves"] and tab.texts(css(".offer > *")) == offered
+}
+
+test "a clause that's already implied is said not to raise the offer" {
+  tab = open_tab("/")
+  say(tab, "red", "hits two cushions")
+  tab.type("What it does", "moves")
+  expect tab.texts(css(".draft small")) == ["Wouldn’t raise his offer."]
 }
 
 test "a ball can't be made to touch itself" {

@@ -29,6 +29,31 @@ test "each clause is marked as the replay settles it, and the outcome waits for 
   expect tab.is_visible("Next table")
 }
 
+test "what's at stake is the agreed price, even for a claim that's going to fail" {
+  tab = open_game()
+  shake_on_mixed_claim(tab)
+  agreed = tab.texts(css(".offer strong"))[0]
+  tab.click("Shoot")
+  expect tab.texts(css(".offer > *")) == ["At stake", agreed]
+}
+
+test "of two clauses that fail, he names the one that was said first, and the slip marks both" {
+  tab = open_game()
+
+  // White reaches blue before it drops, so he names the clause that failed later.
+  say(tab, "white", "is pocketed", timing: "never happens")
+  say(tab, "blue", "moves", timing: "never happens")
+  tab.click("Shake on it")
+  shoot(tab)
+  expect tab.has_text(css(".remark"), "You told me “white is not pocketed”")
+  expect tab.texts(css(".failed .sentence")) == ["White is not pocketed", "Nothing touches blue"]
+
+  tab.click("Evening 1")
+  expect tab.is_visible("The night is young")
+  expect tab.texts(css(".rounds p")) == ["White is not pocketed. Nothing touches blue."]
+  expect tab.texts(css(".rounds del")) == ["White is not pocketed."]
+}
+
 test "a true claim pays what was offered, and the next table starts clean" {
   tab = open_game()
   say(tab, "blue", "moves")

@@ -1,5 +1,5 @@
 import test_tabs { BrowserTab, css, wait }
-import ./helpers { open_game, shake_on_mixed_claim, shoot }
+import ./helpers { open_game, say, shake_on_mixed_claim, shoot }
 
 with test_tabs
 
@@ -50,6 +50,27 @@ test "the replay can be wound back, paused and played out, and the outcome stand
   tab.click("Replay")
   wait(8s)
   expect tab.screen() == ending
+}
+
+test "the shot that he shows is marked as his, and makes even a rare claim true" {
+  tab = open_game()
+  say(tab, "white", "hits a cushion")
+  say(tab, "green", "is pocketed")
+  tab.click("Shake on it")
+  shoot(tab)
+  expect tab.is_visible("On my next shot…") and tab.count(css(".held")) == 1
+  tab.click("Watch him make it come true")
+  wait(8s)
+  expect tab.is_visible("On one of his shots…") and tab.count(css(".held")) == 2
+}
+
+test "he has no shot to show for a claim that he has never seen" {
+  tab = open_game()
+  say(tab, "red", "moves")
+  say(tab, "red", "moves", timing: "never happens")
+  tab.click("Shake on it")
+  shoot(tab)
+  expect tab.is_visible("Your claim failed") and not tab.is_visible("Watch him make it come true")
 }
 
 test "he shows a shot that makes a failed claim true, but the next table shows the player's" {
