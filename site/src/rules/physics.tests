@@ -148,6 +148,13 @@ test "the judge says that a ball moved just when it's seen to leave its spot" (
   }
 }
 
+test "even the hardest shots are played to their end, in every direction" (seed: u32) {
+  for angle in 0..3600 by 45 {
+    replay = play_anywhere(seed, Shot { angle, power: 50 })
+    expect next_contact(replay.beats.last()?.frame else replay.start).contact is none
+  }
+}
+
 test "each of the six pockets takes a ball" {
   (x, y) = (each(0.0, 400.0, 800.0), each(0.0, 400.0))
   layout = Layout {
