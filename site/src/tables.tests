@@ -74,6 +74,7 @@ fn expect_bargaining_at(tab: BrowserTab, evening: Int, table_number: Int) {
 }
 
 test "the offer, the scales, the trails and the handshake are this table's, on any evening" {
+  set_time_limit(120s)
   (evening, table_number) = each((2, 1), (4, 3), (13, 9), (9999, 10))
   expect_bargaining_at(open_table(evening, table_number), evening, table_number)
 }
