@@ -13,6 +13,8 @@ var audio: AudioContext? = none
 pub fn toggle() { @saved.set(not @is_on) }
 
 pub fn play(event: Event) {
+  claim if not old @is_on { knock never called }
+
   if not @is_on { return }
   match event {
     :collision(_, _) => knock(2100.0, 0.05)
