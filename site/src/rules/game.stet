@@ -143,7 +143,7 @@ pub fn Game.teeth_without_winnings(self) -> Int {
 }
 
 // What he offers for the claim as it stands.
-fn Game.price(self) -> Price { offer(@clauses, samples_for(@evening, @table_number)) }
+pub fn Game.price(self) -> Price { offer(@clauses, samples_for(@evening, @table_number)) }
 
 spec fn was_paid(clause: Clause, rounds: [Round]) -> Bool {
   any round in rounds { round.verdict == :upheld and round.clauses.has(clause) }

@@ -16,13 +16,24 @@ pub fn times_true(clauses: [Clause], samples: [Sample]) -> Size {
   samples.count(sample => all_hold(clauses, sample.events))
 }
 
+pub fn true_samples(clauses: [Clause], samples: [Sample]) -> List<Sample> {
+  claim result.size == times_true(clauses, samples)
+  claim every sample in result {
+    samples.has(sample) and judge(clauses, sample.events) == :upheld
+  }
+
+  samples.filter(sample => all_hold(clauses, sample.events))
+}
+
 // The odds against the claim, softened so that one he has never seen still has a price.
 pub fn price_for(count: Size) -> Price {
   claim (result == 0) == (count >= sample_count)
   claim (result == top_price) == (count == 0)
 
   // It's 2 × (400 − count) / (count + 8), rounded up.
-  claim if count <= 400 { (result - 1) * (count + 8) < 2 * (400 - count) <= result * (count + 8) }
+  claim if count <= 400 {
+    (result - 1) * (count + 8) < 2 * (400 - count) <= result * (count + 8)
+  }
 
   if count >= sample_count { return 0 }
   misses = sample_count - count
@@ -37,6 +48,7 @@ pub fn offer(clauses: [Clause], samples: [Sample]) -> Price {
   claim if samples.size == sample_count {
     (result == 0) == every sample in samples { all_hold(clauses, sample.events) }
   }
+
   claim (result == top_price) == every sample in samples { not all_hold(clauses, sample.events) }
 
   price_for(times_true(clauses, samples))

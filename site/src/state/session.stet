@@ -1,7 +1,7 @@
 // The evening that's being played. It's saved at every move, so a reload never gives a second shot.
 import storage
 import ../rules/belongings { Belonging }
-import ../rules/clauses { Clause, all_hold }
+import ../rules/clauses { Clause }
 import ../rules/game { Evening, Game }
 import ../rules/offers
 import ../rules/samples { layout_for, samples_for }
@@ -18,10 +18,24 @@ pub live table_number = @game.table_number
 pub live layout = layout_for(@evening, @table_number)
 pub live samples = samples_for(@evening, @table_number)
 pub live times_true = offers.times_true(@game.clauses, @samples)
-pub live true_samples = @samples.filter(sample => all_hold(@game.clauses, sample.events))
+pub live true_samples = offers.true_samples(@game.clauses, @samples)
 pub live offer = offers.offer(@game.clauses, @samples)
 
-// The game works out its price afresh at the handshake, and it has to be the one that was shown.
+// The game works out its table and its price afresh for each move. This proves that the views are
+// given the same ones. Nothing calls it: it's a function because a lemma can't read live values.
+pub fn shows_the_games_table() -> ProofOnly<Bool> {
+  claim result
+
+  own_layout = layout_for(@game.evening, @game.table_number)
+  own_samples = samples_for(@game.evening, @game.table_number)
+  is_priced_alike = @samples == own_samples and @offer == @game.price()
+  is_counted_alike = @times_true == offers.times_true(@game.clauses, own_samples)
+    and @true_samples == offers.true_samples(@game.clauses, own_samples)
+  shown_layout = @layout
+  proof_only(identical(shown_layout, own_layout) and is_priced_alike and is_counted_alike)
+}
+
+// The handshake is on the newest save, which the proof above doesn't see.
 tested claim if @game.stage is :aiming(agreed) { agreed == @offer }
 
 pub fn add_clause(clause: Clause) { @saved.change(it => it.add_clause(clause)) }
