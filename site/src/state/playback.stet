@@ -1,5 +1,6 @@
 // Plays this table's shot on the screen. The game has already judged it by then.
 import ../rules/physics
+import ../rules/samples { layout_for }
 import ./aim
 import ./session
 import ./sound
@@ -26,6 +27,16 @@ live shot = if @shows_his_shot { @his_shot } else { session.game.round()?.shot }
 pub live replay = @shot.map(taken => physics.play(session.layout, taken))
 pub live events = @replay?.events() else []
 pub live seen = @replay?.count_by(@progress) else 0
+
+// This proves that the events on show are the ones that were judged. Nothing calls it.
+pub fn shows_the_shot_that_was_judged() -> Bool {
+  claim result
+
+  game = session.game
+  round = game.round() else return true
+  judged = physics.play(layout_for(game.evening, game.table_number), round.shot).events()
+  @shows_his_shot or @events == judged
+}
 
 pub fn shoot() {
   if session.game.stage is not :aiming(_) { return }
