@@ -19,20 +19,32 @@ Stet's pages are experimental. This one has been tried only in Chromium.
 
 These are proved, for calls that return:
 
-- **A claim is judged only by the ordered list of collisions, cushions and pocketings.** It's upheld exactly when every clause holds, by the same standard as his own shots. A shot pays the agreed price if so, and otherwise nothing.
-- **Adding a clause never lowers the offer,** and leaves the table and its 400 samples as they were. A rarer claim never pays less. He offers nothing only for a claim that always came true, and 100 teeth only for one that never did.
-- **A failed claim names a clause that you said and that was false.**
-- The claim and the price can't change between the handshake and the shot, and each table gets one shot.
-- A clause that's settled partway through a shot stays that way.
-- A counter-offer quotes the real price, is a raise, and came true in at least one of his shots. He checks the last two each time, and otherwise makes none. That he usually has one is only tested.
-- Every tooth that you've won is in your hand or was spent. You never owe any, or buy a thing twice.
+- **A claim is judged only by the ordered list of collisions, cushions and pocketings.** It's upheld exactly when every clause holds, by the same standard as his own shots. What "moves", "touches", "hits two cushions", "is pocketed" and "before" ask of that list is stated apart from the code. A shot pays the agreed price if the claim is upheld, and otherwise nothing.
+- **Adding a clause never lowers the offer,** and leaves the table and its 400 samples as they were. Each sample's events are those of its own shot on your table. The offer follows the formula below, so a rarer claim never pays less. He offers nothing only for a claim that always came true, and 100 teeth only for one that never did.
+- **A failed claim names a clause that you said and that was false,** and it's the first such on the slip.
+- He hears a clause unless the slip is full, it's there already, or he has paid for it. He never pays for the same clause twice in an evening.
+- The claim and the price can't change between the handshake and the shot, and each table gets one shot. Its round keeps the clauses, the price and the shot that gave its verdict. No move changes the evening's number, an earlier round or a purchase.
+- The evening is over exactly when you have everything back, or have shot at eight tables, or ten with the watch.
+- The table, the samples and the offer that the views are given are the game's own, and the events of your replay are the ones that were judged.
+- A clause is settled as soon as anything that it names has been done, and then stays that way.
+- A counter-offer quotes the real price, is a raise, is for a new clause, and came true in at least one of his shots. He checks the raise and the true shot each time, and otherwise makes none.
+- Every tooth that you've won is in your hand or was spent. You can buy whatever you can afford, at its price, and you never owe any teeth or buy a thing twice.
+- Nothing sounds while the sound is off.
+
+The proofs stop here:
+
+- They take the physics' list of events as given, and suppose that laying out a table and playing a shot return.
+- Those about the views' values and the sound rest on Stet's experimental model of a page. None says what a view draws, or which move a button makes.
+- That each price and verdict is the true one holds for a game that was begun and played by its moves. A save is checked as it loads, for its teeth, its limits and its paid clauses, and is set aside if it fails. But it isn't replayed, so a careful forgery gets by.
 
 These are only tested:
 
-- The physics. On generated tables and shots, nothing passes through a ball, a cushion or a pocket, and each listed event is a real contact, in order.
-- Which events count toward "moves", "touches", "hits two cushions" and "is pocketed", and the English for each. The proofs take those definitions as given.
-- That he won't hear a clause that he has paid for.
-- What the page draws and says, its controls, and saving, including that a reload or a second tab gives no second shot.
+- The physics. On generated tables and shots, nothing jumps or passes through a ball, a cushion or a pocket, each listed event is a real contact, in order, and no shot is cut short. A collision keeps energy and momentum, and a colored ball "moves" just when it leaves its spot.
+- The tables. All 99,990 are laid out and checked, 30 are tried for how he aims, and three are pinned with their samples, since saved games rely on them.
+- The English for each clause, explanation and remark, and that no two clauses read the same.
+- That he usually has a counter-offer, and that the page tells him which clauses he has paid for.
+- What the page draws and says, and its controls, including on later evenings and tables. Every page test also checks that a handshake is at the price on show.
+- Saving, including that an old save still loads, and that a reload or a second tab gives no second shot. A browser that won't save loses the game at a reload, and starting an evening afresh gives its tables again.
 
 How the sounds sound is neither proved nor tested.
 
@@ -47,7 +59,7 @@ How the sounds sound is neither proved nor tested.
 
 ## The code
 
-site/src/rules has the rules and their claims, with no vars or views. site/src/state has the saved game, the aim and the playback, and site/src/views draws them. The page tests are in site/src.
+site/src/rules has the rules and their claims, with no vars or views. site/src/state has the saved game, the aim and the playback, with the claims that tie them to the rules, and site/src/views draws them. The page tests are in site/src.
 
 It uses Stet's look, icons, dialog and shortcuts. It leaves out these parts:
 
