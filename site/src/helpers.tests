@@ -23,7 +23,12 @@ pub fn open_saved(game: Game) -> BrowserTab {
 
 // An evening, after taking all of his dares at this many tables and copying one of his shots at
 // each. The clauses in `unsaid` are left for the test to say.
-pub fn after_winning(tables: Int, evening: Evening = 1, unsaid: [Clause] = [], buys_watch: Bool = false) -> Game {
+pub fn after_winning(
+  tables: Int,
+  evening: Evening = 1,
+  unsaid: [Clause] = [],
+  buys_watch: Bool = false,
+) -> Game {
   var game = Game(evening)
   for _ in 0..tables {
     samples = samples_for(evening, game.table_number)

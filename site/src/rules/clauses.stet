@@ -59,12 +59,6 @@ spec fn have_touched(one: Ball, other: Ball, events: [Event]) -> Bool {
   events.has(:collision(one, other)) or events.has(:collision(other, one))
 }
 
-proof fn done_means_enough_steps(feat: Feat, events: [Event]) {
-  claim is_done(feat, events) == (events.count(event => feat.counts(event)) >= feat.steps_needed())
-
-  if events.size > 0 { done_means_enough_steps(feat, events[..events.size - 1]) }
-}
-
 // The position of the event that completes the feat, if any does.
 pub fn Feat.done_at(self, events: [Event]) -> Int? {
   claim (result is not none) == is_done(self, events)
@@ -72,14 +66,6 @@ pub fn Feat.done_at(self, events: [Event]) -> Int? {
   claim every seen in 0..=events.size {
     is_done(self, events[..seen]) == (result is some(at) and at < seen)
   }
-
-  prove every seen in 0..=events.size {
-    is_done(self, events[..seen]) == (events[..seen].count(it => @counts(it)) >= @steps_needed())
-  } by {
-    done_means_enough_steps(self, events[..seen])
-  }
-
-  proof done_means_enough_steps(self, events)
 
   var steps = 0
   for at, event in events {

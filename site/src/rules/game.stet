@@ -172,6 +172,8 @@ pub fn Game.add_clause(edit self, clause: Clause) {
 
   if @clauses.has(clause) or @paid_clauses().has(clause) { return }
   if @has_room() { @clauses.push(clause) }
+
+  // The longer claim is priced by the same samples, and can't be true in more of them.
   spec samples = samples_for(@evening, @table_number)
   proof offers.adding_a_clause_never_lowers_the_offer(old @clauses, @clauses, samples)
 }

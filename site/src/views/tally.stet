@@ -4,7 +4,11 @@ import ../state/playback
 import ../state/session
 
 // A shot is paid for as it's struck, but the player shouldn't learn that until the balls stop.
-live teeth = if playback.is_in_suspense { session.game.teeth_without_winnings() } else { session.game.teeth }
+live teeth = if playback.is_in_suspense {
+  session.game.teeth_without_winnings()
+} else {
+  session.game.teeth
+}
 
 pub view Tally() {
   <p class="tally">
