@@ -1,0 +1,42 @@
+// A tab that's asleep, or that Back returns to, has missed the moves that were made in another.
+import json
+import test_tabs { BrowserTab, css, wait }
+import ./helpers { open_saved, shoot }
+import ./rules/clauses { Clause, Feat }
+import ./rules/game { Game }
+import ./rules/shot { Shot }
+
+with test_tabs
+
+const red_drops = Clause.happens(Feat { ball: :red, deed: :drops })
+
+// This is how a fresh page aims. It doesn't pocket red on either of the first two tables.
+const unaimed = Shot { angle: 0, power: 25 }
+
+// Goes on to the next table, if this one has had its shot, and shakes on the clause.
+fn after_shaking(take game: Game, clause: Clause) -> Game {
+  game.next_table()
+  game.add_clause(clause)
+  game.shake()
+  game
+}
+
+fn after_shooting(take game: Game, clause: Clause) -> Game {
+  game = after_shaking(game, clause)
+  game.shoot(unaimed)
+  game
+}
+
+fn catch_up(tab: BrowserTab, game: Game) { tab.store(:local, "game", json.encode(game)) }
+
+test "a tab that was left on his shot shows the player's own at the next table" {
+  lost = after_shooting(Game(1), red_drops)
+  tab = open_saved(lost)
+  tab.click("Watch him make it come true")
+  wait(8s)
+
+  catch_up(tab, after_shaking(lost, red_drops))
+  shoot(tab)
+  expect tab.texts(css(".failed small")) == ["Red stayed on the table."]
+  expect tab.is_visible("On my next shot…")
+}
