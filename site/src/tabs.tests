@@ -9,6 +9,7 @@ import ./rules/shot { Shot }
 with test_tabs
 
 const red_drops = Clause.happens(Feat { ball: :red, deed: :drops })
+const white_rebounds = Clause.happens(Feat { ball: :white, deed: :cushions(1) })
 
 // This is how a fresh page aims. It doesn't pocket red on either of the first two tables.
 const unaimed = Shot { angle: 0, power: 25 }
@@ -39,4 +40,29 @@ test "a tab that was left on his shot shows the player's own at the next table" 
   shoot(tab)
   expect tab.texts(css(".failed small")) == ["Red stayed on the table."]
   expect tab.is_visible("On my next shot…")
+}
+
+test "however a replay was left, a tab that catches up shows what a reload would" {
+  set_time_limit(120s)
+  lost = after_shooting(Game(1), red_drops)
+  later_games = [
+    Game(2),
+    after_shaking(Game(1), red_drops),
+    after_shaking(lost, red_drops),
+    after_shooting(lost, red_drops),
+    after_shooting(lost, white_rebounds),
+    after_shooting(Game(1), white_rebounds),
+    after_shooting(Game(2), red_drops),
+  ]
+
+  last_press = each("Watch him make it come true", "Replay", "1 White hits a cushion")
+  tab = open_saved(lost)
+  for game in later_games {
+    catch_up(tab, lost)
+    tab.click(last_press)
+    catch_up(tab, game)
+    shown = tab.screen()
+    tab.reload()
+    expect shown == tab.screen()
+  }
 }

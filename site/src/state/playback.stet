@@ -38,6 +38,9 @@ pub fn shows_the_shot_that_was_judged() -> Bool {
   @shows_his_shot or @events == judged
 }
 
+// That proof lets off his shot, which stands in only once the player has seen their own fail.
+tested claim if @shows_his_shot { @his_shot is not none and not @is_in_suspense }
+
 pub fn shoot() {
   if session.game.stage is not :aiming(_) { return }
   session.shoot(aim.shot)
