@@ -1,4 +1,5 @@
 // Plays this table's shot on the screen. The game has already judged it by then.
+import ../rules/game { Evening, Round }
 import ../rules/physics
 import ../rules/samples { layout_for }
 import ./aim
@@ -7,6 +8,17 @@ import ./sound
 
 // Progress follows a curve of this power, so the balls start fast and glide to a stop.
 const slowing = 2.4
+
+data Occasion { evening: Evening, table_number: Int, round: Round? }
+
+live occasion = Occasion {
+  evening: session.evening,
+  table_number: session.table_number,
+  round: session.game.round(),
+}
+
+// The occasion that the vars below are about.
+var watched: Occasion? = none
 
 pub var progress = 1.0
 pub var is_playing = false
@@ -44,6 +56,7 @@ tested claim if @shows_his_shot { @his_shot is not none and not @is_in_suspense 
 pub fn shoot() {
   if session.game.stage is not :aiming(_) { return }
   session.shoot(aim.shot)
+  @watched = @occasion
   @progress = 0.0
   @is_playing = true
   @is_in_suspense = true
@@ -104,10 +117,11 @@ fn finish() {
   @is_in_suspense = false
 }
 
-// This follows the game and not a button, since another tab may be the one that moves on.
+// This follows the game and not a button, since another tab may move on, by any number of moves.
 task clear_away {
-  run while session.game.stage == :bargaining
+  run while @watched != @occasion
 
+  @watched = @occasion
   @shows_his_shot = false
   finish()
 }
