@@ -14,10 +14,15 @@ const white_rebounds = Clause.happens(Feat { ball: :white, deed: :cushions(1) })
 // This is how a fresh page aims. It doesn't pocket red on either of the first two tables.
 const unaimed = Shot { angle: 0, power: 25 }
 
-// Goes on to the next table, if this one has had its shot, and shakes on the clause.
-fn after_shaking(take game: Game, clause: Clause) -> Game {
+// Goes on to the next table, if this one has had its shot, and says the clause.
+fn after_saying(take game: Game, clause: Clause) -> Game {
   game.next_table()
   game.add_clause(clause)
+  game
+}
+
+fn after_shaking(take game: Game, clause: Clause) -> Game {
+  game = after_saying(game, clause)
   game.shake()
   game
 }
@@ -29,6 +34,10 @@ fn after_shooting(take game: Game, clause: Clause) -> Game {
 }
 
 fn catch_up(tab: BrowserTab, game: Game) { tab.store(:local, "game", json.encode(game)) }
+
+fn miss(tab: BrowserTab, game: Game) {
+  tab.store(:local, "game", json.encode(game), is_heard: false)
+}
 
 test "a tab that was left on his shot shows the player's own at the next table" {
   lost = after_shooting(Game(1), red_drops)
@@ -65,4 +74,12 @@ test "however a replay was left, a tab that catches up shows what a reload would
     tab.reload()
     expect shown == tab.screen()
   }
+}
+
+test "a tab that's behind doesn't shake on a claim that it wasn't showing" {
+  tab = open_saved(after_saying(Game(1), red_drops))
+  miss(tab, after_saying(Game(1), white_rebounds))
+  expect tab.texts(css(".offer strong")) == ["27 teeth"]
+  tab.click("Shake on it")
+  expect tab.texts(css(".offer strong")) == ["1 tooth"] and tab.is_visible("Shake on it")
 }
