@@ -1,7 +1,7 @@
 // A tab that's asleep, or that Back returns to, has missed the moves that were made in another.
 import json
 import test_tabs { BrowserTab, css, wait }
-import ./helpers { open_saved, shoot }
+import ./helpers { after_winning, open_saved, shoot }
 import ./rules/clauses { Clause, Feat }
 import ./rules/game { Game }
 import ./rules/shot { Shot }
@@ -82,4 +82,37 @@ test "a tab that's behind doesn't shake on a claim that it wasn't showing" {
   expect tab.texts(css(".offer strong")) == ["27 teeth"]
   tab.click("Shake on it")
   expect tab.texts(css(".offer strong")) == ["1 tooth"] and tab.is_visible("Shake on it")
+}
+
+test "no move is made in a game that the player hasn't been shown" {
+  set_time_limit(120s)
+  said = after_saying(after_winning(1), red_drops)
+  shaken = after_shaking(said, red_drops)
+  lost = after_shooting(said, red_drops)
+  said_later = after_saying(lost, red_drops)
+  moves = [
+    ("Add", said, said_later),
+    ("Say it", said, said_later),
+    ("Remove: red is pocketed", said, said_later),
+    ("Shake on it", said, said_later),
+    ("Shoot", shaken, after_shaking(lost, red_drops)),
+    ("Shoot", shaken, lost),
+    ("Next table", lost, after_shooting(lost, red_drops)),
+    ("Left boot: Pay 10 teeth", said, said_later),
+    ("Start afresh", Game(1), said_later),
+  ]
+
+  tab = open_saved(said)
+  for (button, shown, newest) in moves {
+    catch_up(tab, shown)
+    if button == "Start afresh" { tab.click("Evening 1") }
+    miss(tab, newest)
+    tab.click(button)
+    expect tab.stored(:local, "game") == json.encode(newest)
+
+    // The press brings the tab up to date, and does nothing else.
+    screen = tab.screen()
+    tab.reload()
+    expect screen == tab.screen()
+  }
 }
