@@ -76,3 +76,14 @@ test "the game can be played when the browser won't save it" {
   tab.click("Next table")
   expect tab.is_visible("Table 2 of 8")
 }
+
+test "a game that has got ahead of its last save, or has none that can be read, still takes moves" {
+  tab = open_saved(after_winning(1))
+  if each(true, false) { tab.set_storage_full(true) } else { tab.store(:local, "game", "\{") }
+  tab.click("Evening 1")
+  tab.type("Number of the next evening", "7")
+  tab.click("Start afresh")
+  tab.click("Add")
+  tab.click("Shake on it")
+  expect tab.is_visible("Evening 7") and tab.is_visible("Shoot")
+}

@@ -55,7 +55,7 @@ tested claim if @shows_his_shot { @his_shot is not none and not @is_in_suspense 
 
 pub fn shoot() {
   if session.game.stage is not :aiming(_) { return }
-  session.shoot(aim.shot)
+  if not session.shoot(aim.shot) { return }
   @watched = @occasion
   @progress = 0.0
   @is_playing = true

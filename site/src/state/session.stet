@@ -35,13 +35,24 @@ pub fn shows_the_games_table() -> ProofOnly<Bool> {
   proof_only(identical(shown_layout, own_layout) and is_priced_alike and is_counted_alike)
 }
 
-// The handshake is on the newest save, which the proof above doesn't see.
+// The proof above is about the offer, and this is about the price that was shaken on.
 tested claim if @game.stage is :aiming(agreed) { agreed == @offer }
 
-pub fn add_clause(clause: Clause) { @saved.change(it => it.add_clause(clause)) }
-pub fn remove_clause(clause: Clause) { @saved.change(it => it.remove_clause(clause)) }
-pub fn shake() { @saved.change(it => it.shake()) }
-pub fn shoot(shot: Shot) { @saved.change(it => it.shoot(shot)) }
-pub fn next_table() { @saved.change(it => it.next_table()) }
-pub fn buy(thing: Belonging) { @saved.change(it => it.buy(thing)) }
-pub fn begin(number: Evening) { @saved.set(Game(number)) }
+// If another tab has changed the game, the player chose this move without seeing that. So the move
+// is dropped, this tab catches up, and the result is false.
+fn make(move: pure fn(edit Game)) -> ignorable Bool {
+  shown = copy @game
+  @saved.change(newest => {
+    if newest != shown { return false }
+    move(edit newest)
+    true
+  })
+}
+
+pub fn add_clause(clause: Clause) { make(it => it.add_clause(clause)) }
+pub fn remove_clause(clause: Clause) { make(it => it.remove_clause(clause)) }
+pub fn shake() { make(it => it.shake()) }
+pub fn shoot(shot: Shot) -> Bool { make(it => it.shoot(shot)) }
+pub fn next_table() { make(it => it.next_table()) }
+pub fn buy(thing: Belonging) { make(it => it.buy(thing)) }
+pub fn begin(number: Evening) { make(it => it = Game(number)) }
