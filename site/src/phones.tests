@@ -1,4 +1,5 @@
-import test_tabs { BrowserTab, css, open_blank_tab }
+import test_tabs { BrowserTab, css, open_blank_tab, wait }
+import ./helpers { shake_on_mixed_claim }
 
 with test_tabs
 
@@ -23,4 +24,21 @@ test "on a phone that's held sideways, the whole table shows for the aim and the
   expect is_in_sight(tab, css("#billiards"), 360)
   tab.tap("Shoot")
   expect is_in_sight(tab, css("#billiards"), 360)
+}
+
+test "on any phone, either way up, the table and each control that moves it are seen together" {
+  set_time_limit(120s)
+  (short, long) = each((320, 568), (340, 844), (430, 932))
+  (width, height) = each((short, long), (long, short))
+  tab = open_phone(width, height)
+  tab.tap("before…")
+  expect not tab.overflows_horizontally(css("html, .slip, .controls"))
+
+  shake_on_mixed_claim(tab)
+  for control in ["+0.1°", "−0.1°", "Shoot", "1 White hits a cushion", "Moment of the replay"] {
+    tab.tap(control)
+    expect is_in_sight(tab, css("#billiards"), height)
+    expect not tab.overflows_horizontally(css("html, .slip, .controls"))
+    if control == "Shoot" { wait(6s) }
+  }
 }
