@@ -42,7 +42,7 @@ h1 em { color: var(--gold); }
 
 .page > header { grid-column: 1 / -1; display: flex; align-items: center; gap: 0 1rem; }
 .page > header h1 { flex: auto; }
-.tools { display: flex; }
+.tools { display: flex; flex-wrap: wrap; justify-content: center; }
 .dealings { display: grid; grid-template-columns: minmax(0, 1fr); gap: 0.7rem; }
 
 .paper {
@@ -68,7 +68,7 @@ dialog.paper { width: 38rem; max-width: calc(100vw - 1rem); }
 @keyframes pop { from { scale: 1.35; } }
 
 /* A narrow screen has one column, and the table stays in sight while the slip scrolls under it. */
-@media (max-width: 52rem) {
+@media (max-width: 52rem) and (orientation: portrait), (max-width: 35rem) {
   .page { display: flex; flex-direction: column; align-items: stretch; gap: 0; padding: 0.6rem; }
   .page > header { flex-wrap: wrap; justify-content: center; margin-bottom: 0.5rem; }
   .page > header h1 { width: 100%; text-align: center; }
@@ -81,6 +81,22 @@ dialog.paper { width: 38rem; max-width: calc(100vw - 1rem); }
 @media (max-width: 52rem) and (orientation: portrait) {
   :root { scroll-padding-top: 56vw; }
   #billiards { position: sticky; top: 0; z-index: 1; box-shadow: none; }
+}
+
+/* A phone that's held sideways has the table on the left, where it stays while the rest scrolls. */
+@media (35rem < width <= 60rem) and (orientation: landscape) {
+  .page {
+    padding: 0.6rem;
+    /* The table is never taller than the window. */
+    grid-template: auto auto 1fr auto / minmax(0, 170svh) max(19rem, 42vw);
+    gap: 0 0.9rem;
+  }
+
+  .page > header { flex-wrap: wrap; margin-bottom: 0.5rem; }
+  .scene { display: contents; }
+  #billiards { grid-area: 3 / 1 / span 2; position: sticky; top: 0.3rem; }
+  .dealings { grid-area: 2 / 2 / span 2; }
+  .shelf { grid-area: 4 / 2; }
 }
 
 @media (prefers-reduced-motion: reduce) {

@@ -22,8 +22,9 @@ test "on a phone that's held sideways, the whole table shows for the aim and the
   tab.tap("Add")
   tab.tap("Shake on it")
   expect is_in_sight(tab, css("#billiards"), 360)
+  wait(1s)
   tab.tap("Shoot")
-  expect is_in_sight(tab, css("#billiards"), 360)
+  expect tab.is_visible("At stake") and is_in_sight(tab, css("#billiards"), 360)
 }
 
 test "on any phone, either way up, the table and each control that moves it are seen together" {

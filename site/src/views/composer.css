@@ -4,7 +4,7 @@
 .draft small { display: block; }
 
 .segmented { display: flex; width: 100%; background: #ddcea6; }
-.segmented button { flex: auto; color: var(--ink); }
+.segmented button { flex: auto; padding-inline: 0.2rem; color: var(--ink); }
 
 .swatch {
   flex: none;
@@ -22,7 +22,7 @@
 .swatch[aria-pressed="true"] { box-shadow: 0 0 0 2px #ebdfc0, 0 0 0 4px var(--ink); }
 .swatch:hover { scale: 1; }
 
-@media (max-width: 28rem) {
+@media (max-width: 28rem), (max-width: 60rem) and (orientation: landscape) {
   .picker { flex-wrap: wrap; justify-content: space-evenly; row-gap: 0.6rem; }
   .picker select { flex-basis: 100%; margin: 0; }
   .swatch { width: 2.4rem; height: 2.4rem; }
