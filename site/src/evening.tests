@@ -87,3 +87,15 @@ test "a game that has got ahead of its last save, or has none that can be read, 
   tab.click("Shake on it")
   expect tab.is_visible("Evening 7") and tab.is_visible("Shoot")
 }
+
+test "once everything is back, the table offers a goodnight and not another deal" {
+  tab = open_saved(after_winning(6))
+  tab.click("Say it")
+  for thing in Belonging.all { tab.click("{thing.label}: Pay {thing.ransom} teeth") }
+  tab.click("Back to the table")
+  expect not tab.is_visible("Shake on it") and not tab.is_visible("Say it")
+  expect tab.has_text(css(".remark"), "An honest person")
+
+  tab.click("Say goodnight")
+  expect tab.is_visible("6 of 6 things back, after 6 shots on evening 1.")
+}
