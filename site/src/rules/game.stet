@@ -61,6 +61,12 @@ pub type Game {
         and (@stage == old @stage or @round()?.price == agreed)
     }
   }
+  // Once the evening is over there's no new deal, table or shot, but a handshake is still honored.
+  claim every method {
+    if old @is_over() and old @stage is not :aiming(_) {
+      @stage == old @stage and @rounds == old @rounds
+    }
+  }
   // A new game is honest, and no move makes it otherwise.
   claim every method {
     if is_honest(old self) { is_honest(self) }
