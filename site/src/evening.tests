@@ -99,3 +99,13 @@ test "once everything is back, the table offers a goodnight and not another deal
   tab.click("Say goodnight")
   expect tab.is_visible("6 of 6 things back, after 6 shots on evening 1.")
 }
+
+test "a handshake from before the last purchase still gets its shot" {
+  tab = open_saved(after_winning(6))
+  tab.click("Say it")
+  tab.click("Shake on it")
+  for thing in Belonging.all { tab.click("{thing.label}: Pay {thing.ransom} teeth") }
+  tab.click("Back to the table")
+  shoot(tab)
+  expect tab.is_visible("Say goodnight") and not tab.is_visible("Next table")
+}

@@ -24,6 +24,7 @@ pub fn remark(game: Game, times_true: Size) -> Text {
     return "Done. I’ve wiped my trails off the cloth. You have one shot, so make it an honest one."
   }
 
+  if game.is_over() { return farewell(game) }
   if not game.clauses.is_empty() { return appraisal(times_true) }
   if game.table_number == 1 { return welcome }
   if game.is_last_table() {

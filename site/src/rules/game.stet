@@ -195,14 +195,15 @@ pub fn Game.remove_clause(edit self, clause: Clause) {
 }
 
 pub fn Game.shake(edit self) {
-  claim if old @stage == :bargaining and old @price() > 0 {
+  claim if old @stage == :bargaining and old @price() > 0 and not old @is_won() {
     identical(self, Game { ..old self, stage: :aiming(old @price()) })
   } else {
     identical(self, old self)
   }
 
+  if @stage != :bargaining or @is_over() { return }
   price = @price()
-  if @stage == :bargaining and price > 0 { @stage = :aiming(price) }
+  if price > 0 { @stage = :aiming(price) }
 }
 
 pub fn Game.shoot(edit self, shot: Shot) {
@@ -231,7 +232,7 @@ pub fn Game.shoot(edit self, shot: Shot) {
 
 pub fn Game.next_table(edit self) {
   spec last_table = if old @returned.has(:watch) { 10 } else { 8 }
-  claim if old @stage == :judged and old @table_number < last_table {
+  claim if old @stage == :judged and old @table_number < last_table and not old @is_won() {
     identical(self, Game {
       ..old self,
       table_number: @table_number,
@@ -242,7 +243,7 @@ pub fn Game.next_table(edit self) {
     identical(self, old self)
   }
 
-  if @stage != :judged or @is_last_table() { return }
+  if @stage != :judged or @is_over() { return }
   @table_number += 1
   @stage = :bargaining
   @clauses.clear()

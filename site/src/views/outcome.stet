@@ -4,7 +4,7 @@ import ../rules/wording { teeth_text }
 import ../state/playback
 import ../state/session
 import ./final_button { FinalButton }
-import ./reckoning
+import ./reckoning { Goodnight }
 import ./record { Record }
 
 pub view Outcome(round: Round) {
@@ -23,7 +23,7 @@ pub view Outcome(round: Round) {
   <Record/>
   if playback.is_in_suspense { return }
   if session.game.is_over() {
-    <FinalButton on.press={reckoning.open()}>"Say goodnight"</FinalButton>
+    <Goodnight/>
   } else {
     <FinalButton on.press={session.next_table()}>"Next table"</FinalButton>
   }

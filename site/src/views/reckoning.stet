@@ -5,6 +5,7 @@ import ../rules/belongings { Belonging }
 import ../rules/game { Evening, Round, last_evening }
 import ../rules/wording { capitalized, clause_text }
 import ../state/session
+import ./final_button { FinalButton }
 import ./pictures { Picture }
 
 var is_open = false
@@ -32,6 +33,10 @@ live heading = if session.game.is_won() {
   "The sun is up"
 } else {
   "The night is young"
+}
+
+pub view Goodnight() {
+  <FinalButton on.press={open()}>"Say goodnight"</FinalButton>
 }
 
 pub view Reckoning() {

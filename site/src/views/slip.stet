@@ -8,6 +8,7 @@ import ./clause_list { ClauseList }
 import ./composer { Composer }
 import ./final_button { FinalButton }
 import ./outcome { Outcome }
+import ./reckoning { Goodnight }
 
 pub view Slip() {
   <section class="paper light slip" aria-label="Your claim" tabindex="-1">
@@ -16,7 +17,7 @@ pub view Slip() {
     </h2>
     <ClauseList/>
     match session.game.stage {
-      :bargaining => <Bargaining/>
+      :bargaining => if session.game.is_over() { <Goodnight/> } else { <Bargaining/> }
       :aiming(price) => {
         <p class="offer">
           <span>"Agreed, if it all comes true"</span><strong>{teeth_text(price)}</strong>
