@@ -1,4 +1,4 @@
-import test_tabs { css, wait }
+import test_tabs { BrowserTab, css, wait }
 import ./helpers { open_game, say, shake_on_mixed_claim, shoot }
 
 with test_tabs
@@ -80,4 +80,25 @@ test "two tabs share one shot, and one moving on doesn't strand the other" {
   second.click("Next table")
   wait(1s)
   expect first.is_visible("Shake on it") and first.count(css(".trails")) == 0
+}
+
+fn say_before(tab: BrowserTab, first: (Str, Str), later: (Str, Str)) {
+  tab.click("before…")
+  tab.click("Later ball: {later.0}")
+  tab.type("What it does later", later.1)
+  say(tab, first.0, first.1, timing: "before…")
+}
+
+test "a settled 'before' doesn't give away what its other half is going to do" {
+  tab = open_game()
+  say_before(tab, ("white", "hits a cushion"), ("blue", "moves"))
+  say(tab, "blue", "moves", timing: "never happens")
+  tab.click("Shake on it")
+  tab.click("Shoot")
+  wait(1s)
+  expect tab.texts(css(".clauses small"))
+    == ["White hit its first cushion at event 1.", "Not settled yet…"]
+  wait(7s)
+  expect tab.texts(css(".clauses small"))[0]
+    == "White hit its first cushion at event 1, and blue moved at event 2."
 }
