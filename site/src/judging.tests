@@ -102,3 +102,27 @@ test "a settled 'before' doesn't give away what its other half is going to do" {
   expect tab.texts(css(".clauses small"))[0]
     == "White hit its first cushion at event 1, and blue moved at event 2."
 }
+
+test "while the balls roll, the slip tells only of events that have been shown" {
+  set_time_limit(120s)
+
+  // White is going to hit a cushion, send blue to two more, and drop. Red will do nothing.
+  feat = (each("blue", "red"), each("moves", "touches white", "hits two cushions", "is pocketed"))
+  tab = open_game()
+  say_before(tab, ("white", "hits a cushion"), feat)
+  say_before(tab, feat, ("white", "hits a cushion"))
+  say_before(tab, feat, ("white", "is pocketed"))
+  tab.click("Shake on it")
+  tab.click("Shoot")
+  expect tab.is_visible("At stake")
+  while tab.is_visible("At stake") {
+    shown = List.filled_by(tab.count(css(".events li")), index => " at event {index + 1}")
+    for text in tab.texts(css(".held small, .failed small")) {
+      for fact in text.replace(".", "").split_text(", and ") {
+        expect shown.any(ending => fact.ends_with(ending))
+      }
+    }
+
+    wait(400ms)
+  }
+}
