@@ -40,6 +40,16 @@ pub fn explain(clause: Clause, events: [Event]) -> Text {
   "{capitalized(text)}."
 }
 
+// The same for a shot that's still rolling, so it's silent about whatever hasn't been done yet.
+pub fn explain_so_far(clause: Clause, so_far: [Event]) -> Text {
+  if settled(clause, so_far) is none { return "Not settled yet…" }
+  match clause {
+    :precedes(first, second) if second.done_at(so_far) is none => explain(:happens(first), so_far)
+    :precedes(first, second) if first.done_at(so_far) is none => explain(:happens(second), so_far)
+    else => explain(clause, so_far)
+  }
+}
+
 fn explain_order(first: Feat, second: Feat, events: [Event]) -> Text {
   match (first.done_at(events), second.done_at(events)) {
     (none, none) => account(first, events)

@@ -1,7 +1,7 @@
 // The clauses of the claim. They can be removed while bargaining, and are marked as the shot rolls.
 import icons { Icon }
 import ../rules/clauses { Clause }
-import ../rules/evidence { explain, settled }
+import ../rules/evidence { explain, explain_so_far, settled }
 import ../rules/wording { clause_text }
 import ../state/playback
 import ../state/session
@@ -22,6 +22,14 @@ fn mark_for(clause: Clause) -> Bool? {
   }
 }
 
+fn explanation_for(clause: Clause) -> Text {
+  if playback.progress == 1.0 {
+    explain(clause, playback.events)
+  } else {
+    explain_so_far(clause, playback.events[..playback.seen])
+  }
+}
+
 view ClauseRow(clause: Clause) {
   live mark = mark_for(clause)
 
@@ -29,9 +37,7 @@ view ClauseRow(clause: Clause) {
     <p>
       <Sentence text={clause_text(clause)}/>
       if playback.replay is not none {
-        <small>
-          if @mark is none { "Not settled yet…" } else { {explain(clause, playback.events)} }
-        </small>
+        <small>{explanation_for(clause)}</small>
       }
     </p>
     if @mark is some(holds) {
