@@ -15,6 +15,13 @@ The game is saved in the browser. Evenings are numbered, and the same number giv
 
 Stet's pages are experimental. This one has been tried only in Chromium.
 
+## Questions for the owner
+
+- **Should he refuse a paid clause that's put another way?** He compares only the words, so he pays for "red touches blue" and again for "blue touches red". A player who rolls white straight into a pocket at every table, and rewords the claim each time, can win the evening. He could instead refuse any clause that's true in the same samples as a paid one, but that would refuse some honest ones too.
+- **Should "Start afresh" ask first?** It replaces an unfinished evening at one press, or at Enter in the number's field, and there's no way back. It could ask while there are shots left, or each evening could have its own save.
+- **Should the page say when it can't read a save?** It begins evening 1 without a word, and keeps the old text in the browser, where a player won't find it.
+- **Should the aim be saved?** A reload keeps the deal, but puts the cue back to 0° and its first power.
+
 ## The rules that it keeps
 
 These are proved, for calls that return:
@@ -22,14 +29,14 @@ These are proved, for calls that return:
 - **A claim is judged only by the ordered list of collisions, cushions and pocketings.** It's upheld exactly when every clause holds, by the same standard as his own shots. What "moves", "touches", "hits two cushions", "is pocketed" and "before" ask of that list is stated apart from the code. A shot pays the agreed price if the claim is upheld, and otherwise nothing.
 - **Adding a clause never lowers the offer,** and leaves the table and its 400 samples as they were. Each sample's events are those of its own shot on your table. The offer follows the formula below, so a rarer claim never pays less. He offers nothing only for a claim that always came true, and 100 teeth only for one that never did.
 - **A failed claim names a clause that you said and that was false,** and it's the first such on the slip.
-- He hears a clause unless the slip is full, it's there already, or he has paid for it. He never pays for the same clause twice in an evening.
+- He hears a clause unless the slip is full, it's there already, or he has paid for it. He never pays twice in an evening for a clause in the same words.
 - The claim and the price can't change between the handshake and the shot, and each table gets one shot. Its round keeps the clauses, the price and the shot that gave its verdict. No move changes the evening's number, an earlier round or a purchase.
-- The evening is over exactly when you have everything back, or have shot at eight tables, or ten with the watch.
+- The evening is over exactly when you have everything back, or have shot at eight tables, or ten with the watch. While it's over there's no new deal or table, though a handshake from before the last purchase still gets its shot.
 - The table, the samples and the offer that the views are given are the game's own, and the events of your replay are the ones that were judged.
 - A clause is settled as soon as anything that it names has been done, and then stays that way.
 - A counter-offer quotes the real price, is a raise, is for a new clause, and came true in at least one of his shots. He checks the raise and the true shot each time, and otherwise makes none.
 - Every tooth that you've won is in your hand or was spent. You can buy whatever you can afford, at its price, and you never owe any teeth or buy a thing twice.
-- Nothing sounds while the sound is off.
+- No event of a shot starts a sound while the sound is off.
 
 The proofs stop here:
 
@@ -43,8 +50,9 @@ These are only tested:
 - The tables. All 99,990 are laid out and checked, 30 are tried for how he aims, and three are pinned with their samples, since saved games rely on them.
 - The English for each clause, explanation and remark, and that no two clauses read the same.
 - That he usually has a counter-offer, and that the page tells him which clauses he has paid for.
-- What the page draws and says, and its controls, including on later evenings and tables. Every page test also checks that a handshake is at the price on show.
-- Saving, including that an old save still loads, and that a reload or a second tab gives no second shot. A browser that won't save loses the game at a reload, and starting an evening afresh gives its tables again.
+- That his shot replaces yours only when you ask after a failed claim, and that it makes the claim true.
+- What the page draws and says, and its controls, including on later evenings and tables, and on phones held either way up. While the balls roll, the slip tells only of events that have been shown. Every page test also checks that a handshake is at the price on show.
+- Saving, including that an old save still loads, and that a reload or a second tab gives no second shot. If a tab has missed another's moves, a press there brings it up to date and does nothing else. A browser that won't save loses the game at a reload, and starting an evening afresh gives its tables again.
 
 How the sounds sound is neither proved nor tested.
 

@@ -155,7 +155,7 @@ spec fn was_paid(clause: Clause, rounds: [Round]) -> Bool {
   any round in rounds { round.verdict == :upheld and round.clauses.has(clause) }
 }
 
-// He pays for a clause only once an evening. Otherwise one easy trick would win every table.
+// He pays for a clause only once an evening, though he doesn't know it again in other words.
 pub fn Game.paid_clauses(self) -> List<Clause> {
   claim every clause: Clause { result.has(clause) == was_paid(clause, @rounds) }
 
