@@ -67,6 +67,10 @@ pub type Game {
       @stage == old @stage and @rounds == old @rounds
     }
   }
+  // No move makes a deal on a claim that a shot he has already paid for would have made true.
+  claim every method {
+    if old @stage is not :aiming(_) and @stage is :aiming(_) { not is_old_trick(self) }
+  }
   // A new game is honest, and no move makes it otherwise.
   claim every method {
     if is_honest(old self) { is_honest(self) }
@@ -92,6 +96,17 @@ spec fn is_honest_round(round: Round, evening: Evening, table_number: Int) -> Bo
   events = physics.play(layout_for(evening, table_number), round.shot).events()
   round.verdict == judge(round.clauses, events)
     and round.price == offer(round.clauses, samples_for(evening, table_number))
+}
+
+// Whether the claim would have been upheld of a shot that won at an earlier table.
+spec fn is_old_trick(game: Game) -> Bool {
+  any table_number in 1..game.table_number { is_trick_of(game, table_number) }
+}
+
+spec fn is_trick_of(game: Game, table_number: Int) -> Bool {
+  round = game.rounds.get(table_number - 1) else return false
+  events = physics.play(layout_for(game.evening, table_number), round.shot).events()
+  round.verdict == :upheld and judge(game.clauses, events) == :upheld
 }
 
 fn tables_with(returned: [Belonging]) -> Int {
