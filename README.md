@@ -3,7 +3,7 @@
 A crocodile has six of your things, and sells them back for teeth. You win teeth by telling him truly what your next billiard shot will do.
 
 1. **Build a claim** from clauses, such as "red hits two cushions before blue moves" and "nothing touches green".
-2. **Bargain.** He has tried 400 random shots on the same table. Each one that fits your claim lights one of his scales and leaves its trails on the cloth, and the fewer there are, the more he offers. He makes counter-offers too.
+2. **Bargain.** He has tried 400 random shots on the same table. Each one that fits your claim lights one of his scales and leaves its trails on the cloth, and the fewer there are, the more he offers. He makes counter-offers too. But he remembers the shots that he has paid for this evening, and offers nothing if one of them would have made your whole claim true.
 3. **Shake on it, aim and shoot once.** Drag on the table, or use the arrow keys (with Shift for a fine turn) and S. Each clause is marked as the balls roll, and you can wind through the replay.
 4. **Buy everything back** within eight tables. Four of the things help you play, and one of those adds two tables.
 
@@ -17,7 +17,6 @@ Stet's pages are experimental. This one has been tried only in Chromium.
 
 ## Questions for the owner
 
-- **Should he refuse a paid clause that's put another way?** He compares only the words, so he pays for "red touches blue" and again for "blue touches red". A player who rolls white straight into a pocket at every table, and rewords the claim each time, can win the evening. He could instead refuse any clause that's true in the same samples as a paid one, but that would refuse some honest ones too.
 - **Should "Start afresh" ask first?** It replaces an unfinished evening at one press, or at Enter in the number's field, and there's no way back. It could ask while there are shots left, or each evening could have its own save.
 - **Should the page say when it can't read a save?** It begins evening 1 without a word, and keeps the old text in the browser, where a player won't find it.
 - **Should the aim be saved?** A reload keeps the deal, but puts the cue back to 0° and its first power.
@@ -27,14 +26,15 @@ Stet's pages are experimental. This one has been tried only in Chromium.
 These are proved, for calls that return:
 
 - **A claim is judged only by the ordered list of collisions, cushions and pocketings.** It's upheld exactly when every clause holds, by the same standard as his own shots. What "moves", "touches", "hits two cushions", "is pocketed" and "before" ask of that list is stated apart from the code. A shot pays the agreed price if the claim is upheld, and otherwise nothing.
-- **Adding a clause never lowers the offer,** and leaves the table and its 400 samples as they were. Each sample's events are those of its own shot on your table. The offer follows the formula below, so a rarer claim never pays less. He offers nothing only for a claim that always came true, and 100 teeth only for one that never did.
+- **Adding a clause never lowers the offer,** and leaves the table and its 400 samples as they were. Each sample's events are those of its own shot on your table. Unless he has seen the claim, the offer follows the formula below, so a rarer claim never pays less, and it's nothing only for a claim that always came true. It's 100 teeth only for one that never did.
+- **He never makes a deal on a claim that a paid shot would have made true,** however it's worded. A paid shot is yours, at an earlier table this evening, whose claim was upheld. He has *seen* a claim when all its clauses are true of one such shot, and then he offers nothing. The table that's found for him to name is the earliest.
 - **A failed claim names a clause that you said and that was false,** and it's the first such on the slip.
-- He hears a clause unless the slip is full, it's there already, or he has paid for it. He never pays twice in an evening for a clause in the same words.
+- He hears a clause unless the slip is full or it's there already.
 - The claim and the price can't change between the handshake and the shot, and each table gets one shot. Its round keeps the clauses, the price and the shot that gave its verdict. No move changes the evening's number, an earlier round or a purchase.
 - The evening is over exactly when you have everything back, or have shot at eight tables, or ten with the watch. While it's over there's no new deal or table, though a handshake from before the last purchase still gets its shot.
-- The table, the samples and the offer that the views are given are the game's own, and the events of your replay are the ones that were judged.
+- The table, the samples, the paid shots and the offer that the views are given are the game's own, and the events of your replay are the ones that were judged.
 - A clause is settled as soon as anything that it names has been done, and then stays that way.
-- A counter-offer quotes the real price, is a raise, is for a new clause, and came true in at least one of his shots. He checks the raise and the true shot each time, and otherwise makes none.
+- A counter-offer quotes the real price, is a raise, is for a new clause, makes a claim that no paid shot fits, and came true in at least one of his shots. He checks the raise and the true shot each time, and otherwise makes none.
 - Every tooth that you've won is in your hand or was spent. You can buy whatever you can afford, at its price, and you never owe any teeth or buy a thing twice.
 - No event of a shot starts a sound while the sound is off.
 
@@ -42,14 +42,14 @@ The proofs stop here:
 
 - They take the physics' list of events as given, and suppose that laying out a table and playing a shot return.
 - Those about the views' values and the sound rest on Stet's experimental model of a page. None says what a view draws, or which move a button makes.
-- That each price and verdict is the true one holds for a game that was begun and played by its moves. A save is checked as it loads, for its teeth, its limits and its paid clauses, and is set aside if it fails. But it isn't replayed, so a careful forgery gets by.
+- That each price and verdict is the true one holds for a game that was begun and played by its moves. A save is checked as it loads, for its teeth and its limits, and is set aside if it fails. But it isn't replayed, so a careful forgery gets by.
 
 These are only tested:
 
 - The physics. On generated tables and shots, nothing jumps or passes through a ball, a cushion or a pocket, each listed event is a real contact, in order, and no shot is cut short. A collision keeps energy and momentum, and a colored ball "moves" just when it leaves its spot.
 - The tables. All 99,990 are laid out and checked, 30 are tried for how he aims, and three are pinned with their samples, since saved games rely on them.
 - The English for each clause, explanation and remark, and that no two clauses read the same.
-- That he usually has a counter-offer, and that the page tells him which clauses he has paid for.
+- That he usually has a counter-offer, though they can run out once he has paid for many shots. That the page hands the paid shots to his counter-offers and to the quote for a draft clause.
 - That his shot replaces yours only when you ask after a failed claim, and that it makes the claim true.
 - What the page draws and says, and its controls, including on later evenings and tables, and on phones held either way up. While the balls roll, the slip tells only of events that have been shown. Every page test also checks that a handshake is at the price on show.
 - Saving, including that an old save still loads, and that a reload or a second tab gives no second shot. If a tab has missed another's moves, a press there brings it up to date and does nothing else. A browser that won't save loses the game at a reload, and starting an evening afresh gives its tables again.
@@ -62,7 +62,7 @@ How the sounds sound is neither proved nor tested.
 - "Two cushions" means at least two, and the same cushion may count twice. "Red touches blue" is true whichever ran into the other. There are no fouls.
 - A claim has up to three clauses, or five with the notebook. He names the first that failed, and the slip marks them all.
 - For a claim that came true n times, he offers 2 × (400 − n) / (n + 8) teeth, rounded up. He'll take one that's impossible, after a warning.
-- Three things keep easy claims from paying too well. About three in four of his shots go at a random part of a random ball, and the rest go anywhere. The softest shot rolls a table's length. He pays for a clause only once an evening, though he can be fooled by another way of putting it.
+- Three things keep easy claims from paying too well. About three in four of his shots go at a random part of a random ball, and the rest go anywhere. The softest shot rolls a table's length. He won't pay twice for the same trick.
 - The balls have no spin, and slow in proportion to their speed. So each contact is solved for directly, with no time steps.
 
 ## The code

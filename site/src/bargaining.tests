@@ -127,8 +127,8 @@ test "a second clause is quoted together with the first" {
   expect quote == ["Would raise his offer to {tab.texts(css(".offer strong"))[0]}."]
 }
 
-test "late in the evening he still dares only clauses that he'll hear" {
+test "late in the evening he still dares only claims that he'll pay for" {
   tab = open_saved(after_winning(each(3, 7)))
   for _ in 0..3 { tab.click("Say it") }
-  expect tab.count(css(".clauses li")) == 3
+  expect tab.count(css(".clauses li")) == 3 and tab.is_enabled("Shake on it")
 }

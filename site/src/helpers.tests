@@ -22,18 +22,18 @@ pub fn open_saved(game: Game) -> BrowserTab {
 }
 
 // An evening, after taking all of his dares at this many tables and copying one of his shots at
-// each. The clauses in `unsaid` are left for the test to say.
+// each. Every claim begins with the clauses in `opening`.
 pub fn after_winning(
   tables: Int,
   evening: Evening = 1,
-  unsaid: [Clause] = [],
+  opening: [Clause] = [],
   buys_watch: Bool = false,
 ) -> Game {
   var game = Game(evening)
   for _ in 0..tables {
     samples = samples_for(evening, game.table_number)
-    paid = game.paid_clauses() + unsaid
-    while game.has_room() and dare_for(game.clauses, samples, paid: paid) is some(dare) {
+    for clause in opening { game.add_clause(clause) }
+    while game.has_room() and dare_for(game.clauses, samples, game.paid_shots()) is some(dare) {
       game.add_clause(dare.clause)
     }
 

@@ -66,7 +66,7 @@ test "a true claim pays what was offered, and the next table starts clean" {
 
   tab.click("Next table")
   expect tab.count(css(".clauses li")) == 0 and tab.count(css(".trails")) == 0
-  expect tab.is_disabled("Add") and tab.is_visible("He has paid for this one already tonight.")
+  expect tab.is_enabled("Add") and tab.is_visible("Wouldn’t raise his offer.")
 }
 
 test "two tabs share one shot, and one moving on doesn't strand the other" {

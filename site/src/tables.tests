@@ -12,18 +12,10 @@ import ./rules/wording { capitalized, event_text }
 
 with test_tabs
 
-const five_clauses: List<Clause> = [
-  :happens(Feat { ball: :red, deed: :touches_any }),
-  :never_happens(Feat { ball: :white, deed: :drops }),
-  :happens(Feat { ball: :white, deed: :cushions(1) }),
-  :never_happens(Feat { ball: :blue, deed: :touches_any }),
-  :never_happens(Feat { ball: :green, deed: :touches_any }),
-]
-
+// White was pocketed at every earlier table, so he hasn't seen a claim that says it won't be.
 fn open_table(evening: Evening, table_number: Int) -> BrowserTab {
-  open_saved(
-    after_winning(table_number - 1, evening: evening, unsaid: five_clauses, buys_watch: true)
-  )
+  opening = [Clause.happens(Feat { ball: :white, deed: :drops })]
+  open_saved(after_winning(table_number - 1, evening: evening, opening: opening, buys_watch: true))
 }
 
 fn price_of(count: Int) -> Int { (2 * (400 - count)).ceil_div(count + 8) }

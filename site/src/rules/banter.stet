@@ -25,13 +25,21 @@ pub fn remark(game: Game, times_true: Size) -> Text {
   }
 
   if game.is_over() { return farewell(game) }
-  if not game.clauses.is_empty() { return appraisal(times_true) }
+  if not game.clauses.is_empty() {
+    return if game.seen_at() is some(earlier) { refusal(earlier) } else { appraisal(times_true) }
+  }
+
   if game.table_number == 1 { return welcome }
   if game.is_last_table() {
     return "The last table. If you’ve been saving a bold claim, now is its moment."
   }
 
   greetings[(game.table_number - 2) % greetings.size]
+}
+
+fn refusal(table_number: Int) -> Text {
+  "I’ve seen that one. You did it at table {table_number}, and I don’t pay twice. "
+    + "Another clause might set it apart."
 }
 
 fn appraisal(count: Size) -> Text {

@@ -1,14 +1,19 @@
-import ./clauses { Clause, feats_of }
+import ./clauses { all_hold }
+import ./dares { dare_for }
 import ./samples { samples_for }
 
-// Wins each of the eight tables with one clause, by copying one of his shots.
+// Wins each of the eight tables with two of his dares, by copying one of his shots.
 fn after_eight_wins() -> Game {
-  var game = Game(77)
-  for feat in feats_of(:green).reversed()[..8] {
-    clause = Clause.happens(feat)
-    game.add_clause(clause)
+  var game = Game(4)
+  for _ in 0..8 {
+    samples = samples_for(4, game.table_number)
+    for _ in 0..2 {
+      dare = dare_for(game.clauses, samples, game.paid_shots()) else panic("he had no dare")
+      game.add_clause(dare.clause)
+    }
+
     game.shake()
-    game.shoot(samples_for(77, game.table_number).filter(it => clause.holds(it.events))[0].shot)
+    game.shoot(samples.filter(it => all_hold(game.clauses, it.events))[0].shot)
     game.next_table()
   }
 

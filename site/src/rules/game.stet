@@ -3,7 +3,8 @@
 import json { Json }
 import ./belongings { Belonging }
 import ./clauses { Clause, Verdict, all_hold, judge }
-import ./offers { Price, offer }
+import ./events { Event }
+import ./offers { PaidShot, Price, full_price, offer }
 import ./physics
 import ./samples { layout_for, samples_for }
 import ./shot { Shot }
@@ -40,13 +41,6 @@ pub type Game {
   claim @teeth + @returned.sum(thing => thing.ransom) == @rounds.sum(round => round.winnings())
   // allow(slow-guard): There are only six belongings.
   claim every thing in @returned { @returned.count(other => other == thing) <= 1 }
-  // He never hears a clause that he has paid for, and so never pays for one twice.
-  // allow(slow-guard): An evening has at most ten rounds of five clauses.
-  claim @stage == :judged or every clause in @clauses { not was_paid(clause, @rounds) }
-  // allow(slow-guard): The same limits apply.
-  claim every at, round in @rounds {
-    every clause in round.clauses { not was_paid(clause, @rounds[..at]) }
-  }
   // No move, even one that's added later, changes the evening or what has been played or bought.
   claim every method {
     @evening == old @evening
@@ -78,12 +72,14 @@ pub type Game {
 
 pub Game is Json
 
-// Every price is his offer on its own table, and every verdict is the judge's on the shot that was
-// kept. This isn't one of the type's claims, since loading a save would then replay 4,000 shots.
+// Every price is the full one on its own table, and every verdict is the judge's on the shot that
+// was kept. This isn't one of the type's claims, since loading a save would then replay 4,000
+// shots.
 spec fn is_honest(game: Game) -> Bool {
   is_present_honest = match game.stage {
     :bargaining => true
-    :aiming(price) => price == offer(game.clauses, samples_for(game.evening, game.table_number))
+    :aiming(price) =>
+      price == full_price(game.clauses, samples_for(game.evening, game.table_number))
     :judged => game.rounds.last()?.clauses == game.clauses
   }
 
@@ -95,7 +91,7 @@ spec fn is_honest(game: Game) -> Bool {
 spec fn is_honest_round(round: Round, evening: Evening, table_number: Int) -> Bool {
   events = physics.play(layout_for(evening, table_number), round.shot).events()
   round.verdict == judge(round.clauses, events)
-    and round.price == offer(round.clauses, samples_for(evening, table_number))
+    and round.price == full_price(round.clauses, samples_for(evening, table_number))
 }
 
 // Whether the claim would have been upheld of a shot that won at an earlier table.
@@ -104,9 +100,14 @@ spec fn is_old_trick(game: Game) -> Bool {
 }
 
 spec fn is_trick_of(game: Game, table_number: Int) -> Bool {
-  round = game.rounds.get(table_number - 1) else return false
-  events = physics.play(layout_for(game.evening, table_number), round.shot).events()
-  round.verdict == :upheld and judge(game.clauses, events) == :upheld
+  paid_events(game, table_number) is some(events) and judge(game.clauses, events) == :upheld
+}
+
+// What the player's shot did at this table, if he paid for it.
+spec fn paid_events(game: Game, table_number: Int) -> List<Event>? {
+  round = try game.rounds.get(table_number - 1)
+  if round.verdict != :upheld { return none }
+  physics.play(layout_for(game.evening, table_number), round.shot).events()
 }
 
 fn tables_with(returned: [Belonging]) -> Int {
@@ -163,18 +164,52 @@ pub fn Game.teeth_without_winnings(self) -> Int {
   max(@teeth - (@round()?.winnings() else 0), 0)
 }
 
-// What he offers for the claim as it stands.
-pub fn Game.price(self) -> Price { offer(@clauses, samples_for(@evening, @table_number)) }
+// He remembers what these shots did, and not what was said of them.
+pub fn Game.paid_shots(self) -> List<PaidShot> {
+  claim every shot in result {
+    1 <= shot.table_number < @table_number and shot.events == paid_events(self, shot.table_number)
+  }
 
-spec fn was_paid(clause: Clause, rounds: [Round]) -> Bool {
-  any round in rounds { round.verdict == :upheld and round.clauses.has(clause) }
+  claim every table_number in 1..@table_number {
+    paid_events(self, table_number) is none
+      or any shot in result { shot.table_number == table_number }
+  }
+
+  var paid = List<PaidShot>()
+  for table_number in 1..@table_number {
+    invariant every shot in paid {
+      1 <= shot.table_number < table_number and shot.events == paid_events(self, shot.table_number)
+    }
+
+    invariant every earlier in 1..table_number {
+      paid_events(self, earlier) is none or any shot in paid { shot.table_number == earlier }
+    }
+
+    round = @rounds[table_number - 1]
+    if round.verdict != :upheld { continue }
+    events = physics.play(layout_for(@evening, table_number), round.shot).events()
+    paid.push(PaidShot { table_number, events })
+  }
+
+  paid
 }
 
-// He pays for a clause only once an evening, though he doesn't know it again in other words.
-pub fn Game.paid_clauses(self) -> List<Clause> {
-  claim every clause: Clause { result.has(clause) == was_paid(clause, @rounds) }
+// The earliest table whose paid shot would have made the claim true.
+pub fn Game.seen_at(self) -> Int? {
+  claim (result is not none) == is_old_trick(self)
+  claim if result is some(earliest) {
+    is_trick_of(self, earliest) and every earlier in 1..earliest { not is_trick_of(self, earlier) }
+  }
 
-  @rounds.filter(round => round.verdict == :upheld).flat_map(round => round.clauses)
+  offers.seen_at(@clauses, @paid_shots())
+}
+
+// What he offers for the claim as it stands.
+pub fn Game.price(self) -> Price {
+  spec samples = samples_for(@evening, @table_number)
+  claim result == if is_old_trick(self) { 0 } else { full_price(@clauses, samples) }
+
+  offer(@clauses, samples_for(@evening, @table_number), @paid_shots())
 }
 
 pub fn Game.add_clause(edit self, clause: Clause) {
@@ -183,20 +218,24 @@ pub fn Game.add_clause(edit self, clause: Clause) {
   // The evening and the table stay as they were, and so the samples do too.
   claim identical(self, Game { ..old self, clauses: @clauses })
   claim @clauses == old @clauses or @clauses == old @clauses + [clause]
-  claim if old @has_room() and not old @paid_clauses().has(clause) { @clauses.has(clause) }
+  claim if old @has_room() { @clauses.has(clause) }
   claim @price() >= old @price()
 
-  // He hears a clause unless the slip is full, it's there already, or he has paid for it.
+  // He hears a clause unless the slip is full or it's there already.
   spec is_full = old @clauses.size >= if old @returned.has(:notebook) { 5 } else { 3 }
-  spec is_new = not old @clauses.has(clause) and not was_paid(clause, old @rounds)
+  spec is_new = not old @clauses.has(clause)
   claim (@clauses != old @clauses) == (old @stage == :bargaining and not is_full and is_new)
 
-  if @clauses.has(clause) or @paid_clauses().has(clause) { return }
-  if @has_room() { @clauses.push(clause) }
+  if @has_room() and not @clauses.has(clause) { @clauses.push(clause) }
 
   // The longer claim is priced by the same samples, and can't be true in more of them.
   spec samples = samples_for(@evening, @table_number)
-  proof offers.adding_a_clause_never_lowers_the_offer(old @clauses, @clauses, samples)
+  proof offers.adding_a_clause_never_lowers_the_offer(
+    old @clauses,
+    @clauses,
+    samples,
+    @paid_shots(),
+  )
 }
 
 pub fn Game.remove_clause(edit self, clause: Clause) {

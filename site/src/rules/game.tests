@@ -1,5 +1,6 @@
 import json
-import ./clauses { Feat, feats_of }
+import ./clauses { Feat }
+import ./dares { dare_for }
 
 const red_drops = Clause.happens(Feat { ball: :red, deed: :drops })
 const white_drops = Clause.happens(Feat { ball: :white, deed: :drops })
@@ -21,9 +22,26 @@ fn play_table(edit game: Game, clause: Clause, is_true: Bool) {
   game.shoot(samples.filter(it => clause.holds(it.events) == is_true)[0].shot)
 }
 
+// Takes two of his dares, and copies the first of his shots that fits. Returns what he should
+// write.
+fn win_table(edit game: Game) -> Round {
+  samples = samples_for(game.evening, game.table_number)
+  var clauses = List<Clause>()
+  for _ in 0..2 {
+    dare = dare_for(clauses, samples, game.paid_shots()) else panic("he had no dare")
+    clauses.push(dare.clause)
+    game.add_clause(dare.clause)
+  }
+
+  shot = samples.filter(it => all_hold(clauses, it.events))[0].shot
+  game.shake()
+  game.shoot(shot)
+  Round { clauses, price: full_price(clauses, samples), shot, verdict: :upheld }
+}
+
 test "a true claim pays the agreed price, and a false one pays nothing" {
   var game = Game(1)
-  price = offer([red_drops], samples_for(1, 1))
+  price = full_price([red_drops], samples_for(1, 1))
   play_table(edit game, red_drops, true)
   expect game.teeth == price and price > 0
   game.next_table()
@@ -54,8 +72,8 @@ test "there's no deal, shot or next table without a claim" {
 
 test "an evening has eight tables and three clauses, until the watch and the notebook are back" {
   var game = Game(1)
-  for feat in feats_of(:red).reversed() {
-    play_table(edit game, :happens(feat), true)
+  for _ in 0..9 {
+    _ = win_table(edit game)
     game.next_table()
   }
 
@@ -73,32 +91,29 @@ test "an evening has eight tables and three clauses, until the watch and the not
   expect game.clauses == six_clauses[..5]
 }
 
-test "a clause that failed can be said again, but not one that he has paid for" {
+test "he hears a clause that he has paid for, but shakes only on one that failed" {
   var game = Game(1)
   play_table(edit game, red_drops, true)
   game.next_table()
   play_table(edit game, white_drops, false)
   game.next_table()
   game.add_clause(red_drops)
+  game.shake()
+  expect game.clauses == [red_drops] and game.stage == :bargaining and game.seen_at() == 1
+
+  game.remove_clause(red_drops)
   game.add_clause(white_drops)
-  expect game.clauses == [white_drops]
+  game.shake()
+  expect game.stage == :aiming(full_price([white_drops], samples_for(1, 3)))
 }
 
 test "an evening keeps its number to the tenth table, and each round keeps its claim and shot" {
-  var game = Game(77)
-  feats = feats_of(:red).reversed() + feats_of(:blue)
+  var game = Game(4)
   for table_number in 1..=10 {
-    clause = Clause.happens(feats[table_number - 1])
-    samples = samples_for(77, table_number)
     expect not game.is_over()
-    play_table(edit game, clause, true)
-    expect game.evening == 77 and game.table_number == table_number
-    expect game.round() == Round {
-      clauses: [clause],
-      price: offer([clause], samples),
-      shot: samples.filter(it => clause.holds(it.events))[0].shot,
-      verdict: :upheld,
-    }
+    round = win_table(edit game)
+    expect game.evening == 4 and game.table_number == table_number
+    expect game.round() == round
 
     if table_number == 8 {
       expect game.is_over()
@@ -144,9 +159,8 @@ test "an old save still loads, and its moves give the same game today" {
   expect game == saved and game.teeth == 106
 }
 
-test "a save can't bring back a clause that he has paid for" {
-  fresh = `"clauses":[{"happens":{"ball":"green","deed":{"cushions":2}}}]`
+test "a save may have a clause on its slip that he has paid for, which is worth nothing alone" {
   paid = `"clauses":[{"happens":{"ball":"green","deed":{"cushions":1}}}]`
-  expect json.try_decode<Game>(first_release_save.replace(`"clauses":[]`, fresh)) is not none
-  expect json.try_decode<Game>(first_release_save.replace(`"clauses":[]`, paid)) is none
+  game = json.decode<Game>(first_release_save.replace(`"clauses":[]`, paid))
+  expect game.teeth == 106 and game.seen_at() == 1 and game.price() == 0
 }

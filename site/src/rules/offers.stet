@@ -1,5 +1,6 @@
 // What the crocodile offers for a claim. He pays in teeth, of which he has plenty.
 import ./clauses { Clause, all_hold, judge }
+import ./events { Event }
 import ./samples { Sample, sample_count }
 
 pub const top_price = 100
@@ -40,7 +41,8 @@ pub fn price_for(count: Size) -> Price {
   (top_price * half_price_count * misses).ceil_div(sample_count * (count + half_price_count))
 }
 
-pub fn offer(clauses: [Clause], samples: [Sample]) -> Price {
+// What a claim is worth if he hasn't paid for it before.
+pub fn full_price(clauses: [Clause], samples: [Sample]) -> Price {
   // Only the number of his shots that the judge would uphold matters.
   claim result == price_for(samples.count(sample => judge(clauses, sample.events) == :upheld))
 
@@ -54,6 +56,31 @@ pub fn offer(clauses: [Clause], samples: [Sample]) -> Price {
   price_for(times_true(clauses, samples))
 }
 
+// A shot of the player's, at an earlier table this evening, whose claim was upheld.
+pub data PaidShot { table_number: Int, events: List<Event> }
+
+// The first table at which he paid for a shot that would have made this claim true.
+pub fn seen_at(clauses: [Clause], paid: [PaidShot]) -> Int? {
+  claim (result is none) == every shot in paid { judge(clauses, shot.events) != :upheld }
+  claim if result is some(earliest) {
+    (any shot in paid {
+      shot.table_number == earliest and all_hold(clauses, shot.events)
+    })
+      and every shot in paid {
+        shot.table_number >= earliest or not all_hold(clauses, shot.events)
+      }
+  }
+
+  paid.filter(shot => all_hold(clauses, shot.events)).map(shot => shot.table_number).min()
+}
+
+pub fn offer(clauses: [Clause], samples: [Sample], paid: [PaidShot]) -> Price {
+  spec is_seen = any shot in paid { judge(clauses, shot.events) == :upheld }
+  claim result == if is_seen { 0 } else { full_price(clauses, samples) }
+
+  if seen_at(clauses, paid) is none { full_price(clauses, samples) } else { 0 }
+}
+
 pub proof fn rarer_never_pays_less(rarer: Size, commoner: Size) {
   require rarer <= commoner
   claim price_for(rarer) >= price_for(commoner)
@@ -63,7 +90,8 @@ pub proof fn adding_a_clause_never_lowers_the_offer(
   shorter: [Clause],
   longer: [Clause],
   samples: [Sample],
+  paid: [PaidShot],
 ) {
   require every clause in shorter { longer.has(clause) }
-  claim offer(longer, samples) >= offer(shorter, samples)
+  claim offer(longer, samples, paid) >= offer(shorter, samples, paid)
 }

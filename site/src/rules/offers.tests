@@ -22,7 +22,7 @@ test "a sample counts only if every clause holds in it" {
 test "he pays nothing for saying nothing, and no more for saying a thing twice" {
   samples = samples_for(1, 1)
   clause = Clause.happens(red_drops)
-  expect offer([], samples) == 0
-  expect offer([clause], samples) > 0
-  expect offer([clause, clause], samples) == offer([clause], samples)
+  expect offer([], samples, []) == 0
+  expect offer([clause], samples, []) > 0
+  expect offer([clause, clause], samples, []) == offer([clause], samples, [])
 }

@@ -17,9 +17,10 @@ pub live table_number = @game.table_number
 
 pub live layout = layout_for(@evening, @table_number)
 pub live samples = samples_for(@evening, @table_number)
+pub live paid_shots = @game.paid_shots()
 pub live times_true = offers.times_true(@game.clauses, @samples)
 pub live true_samples = offers.true_samples(@game.clauses, @samples)
-pub live offer = offers.offer(@game.clauses, @samples)
+pub live offer = offers.offer(@game.clauses, @samples, @paid_shots)
 
 // The game works out its table and its price afresh for each move. This proves that the views are
 // given the same ones. Nothing calls it: it's a function because a lemma can't read live values.
@@ -28,15 +29,19 @@ pub fn shows_the_games_table() -> ProofOnly<Bool> {
 
   own_layout = layout_for(@game.evening, @game.table_number)
   own_samples = samples_for(@game.evening, @game.table_number)
-  is_priced_alike = @samples == own_samples and @offer == @game.price()
+  is_priced_alike =
+    @samples == own_samples and @paid_shots == @game.paid_shots() and @offer == @game.price()
   is_counted_alike = @times_true == offers.times_true(@game.clauses, own_samples)
     and @true_samples == offers.true_samples(@game.clauses, own_samples)
   shown_layout = @layout
   proof_only(identical(shown_layout, own_layout) and is_priced_alike and is_counted_alike)
 }
 
-// The proof above is about the offer, and this is about the price that was shaken on.
-tested claim if @game.stage is :aiming(agreed) { agreed == @offer }
+// The proof above is about the offer, and this is about the price that was shaken on. It isn't
+// compared with the offer, since an old save may hold a handshake that he would now refuse.
+tested claim if @game.stage is :aiming(agreed) {
+  agreed == offers.full_price(@game.clauses, @samples)
+}
 
 // If another tab has changed the game, the player chose this move without seeing that. So the move
 // is dropped, this tab catches up, and the result is false.

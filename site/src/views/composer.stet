@@ -40,8 +40,7 @@ pub view Composer() {
 
 view Draft() {
   live is_said = session.game.clauses.has(@draft)
-  live is_paid = session.game.paid_clauses().has(@draft)
-  live raised = offer(session.game.clauses + [@draft], session.samples)
+  live raised = offer(session.game.clauses + [@draft], session.samples, session.paid_shots)
 
   <div class="draft">
     <p>
@@ -49,8 +48,6 @@ view Draft() {
       <small>
         if @is_said {
           "This is in your claim."
-        } else if @is_paid {
-          "He has paid for this one already tonight."
         } else if @raised == session.offer {
           "Wouldn’t raise his offer."
         } else {
@@ -59,7 +56,7 @@ view Draft() {
         if @timing == :precedes { " The second thing needn’t happen at all." }
       </small>
     </p>
-    <button disabled={@is_said or @is_paid} on.click={session.add_clause(@draft)}>
+    <button disabled={@is_said} on.click={session.add_clause(@draft)}>
       <Icon name={icons.plus}/>"Add"
     </button>
   </div>

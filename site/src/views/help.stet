@@ -46,7 +46,11 @@ view SmallPrint() {
     <li>"“A before B” needs A to happen. B may come later or never, but a tie fails."</li>
     <li>"“Two cushions” means at least two, and the same one may count twice."</li>
     <li>"Two balls touch whichever of them ran into the other."</li>
-    <li>"Once he has paid for a clause, he won’t hear it again that evening."</li>
+    <li>
+      "He remembers the shots that he has paid for this evening. If one of them would have made "
+      "your whole claim true, he offers nothing, however you word it. Another clause can set "
+      "your claim apart."
+    </li>
     <li>"There are no fouls. You may pocket white, and even say so."</li>
   </ul>
 }

@@ -7,7 +7,7 @@ import ../state/session
 import ./sentence { Sentence }
 
 live dare = if session.game.has_room() and not session.game.is_over() {
-  dare_for(session.game.clauses, session.samples, paid: session.game.paid_clauses())
+  dare_for(session.game.clauses, session.samples, session.paid_shots)
 } else {
   none
 }
