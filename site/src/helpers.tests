@@ -13,9 +13,11 @@ pub fn open_game() -> BrowserTab {
   tab
 }
 
-pub fn open_saved(game: Game) -> BrowserTab {
+pub fn open_saved(game: Game) -> BrowserTab { open_stored(json.encode(game)) }
+
+pub fn open_stored(save: Str) -> BrowserTab {
   tab = open_blank_tab()
-  tab.store(:local, "game", json.encode(game))
+  tab.store(:local, "game", save)
   tab.visit("/")
   tab.set_frame_rate(5)
   tab

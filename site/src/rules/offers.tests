@@ -26,3 +26,16 @@ test "he pays nothing for saying nothing, and no more for saying a thing twice" 
   expect offer([clause], samples, []) > 0
   expect offer([clause, clause], samples, []) == offer([clause], samples, [])
 }
+
+test "a claim is seen only if one paid shot fits all of it" {
+  samples = samples_for(1, 3)
+  blue_drops = Feat { ball: :blue, deed: :drops }
+  paid = [
+    PaidShot { table_number: 1, events: [:pocketing(:red)] },
+    PaidShot { table_number: 2, events: [:pocketing(:blue)] },
+  ]
+  both: List<Clause> = [:happens(red_drops), :happens(blue_drops)]
+  expect offer(both[..1], samples, paid) == 0 and seen_at(both[..1], paid) == 1
+  expect offer(both[1..], samples, paid) == 0 and seen_at(both[1..], paid) == 2
+  expect offer(both, samples, paid) == full_price(both, samples) and seen_at(both, paid) is none
+}
