@@ -1,4 +1,6 @@
 import icons { Icon }
+import widgets/dialog
+import ./rules/game { Game }
 import ./state/playback
 import ./state/session
 import ./state/sound
@@ -10,6 +12,13 @@ import ./views/shelf { Shelf }
 import ./views/slip { Slip }
 import ./views/speech { Speech }
 import ./views/tally { Tally }
+
+// No control, even one that's added later, replaces an evening that's under way without a yes.
+claim before session.begin(_, replaced) {
+  not replaced.is_under_way() or dialog.confirm returned true
+}
+
+claim never uses Game.new except [session.begin]
 
 view Page() {
   <main class="page dark">

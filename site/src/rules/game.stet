@@ -147,6 +147,13 @@ pub fn Game.is_over(self) -> Bool {
   @is_won() or (@is_last_table() and @stage == :judged)
 }
 
+// Whether beginning another evening would lose something that the player has to be asked about.
+pub fn Game.is_under_way(self) -> Bool {
+  claim result == (not @is_over() and (@rounds.size > 0 or @stage is :aiming(_)))
+
+  not @is_over() and (@table_number > 1 or @stage != :bargaining)
+}
+
 // This table's round, once its shot has been taken.
 pub fn Game.round(self) -> Round? {
   if @stage == :judged { @rounds.last() } else { none }

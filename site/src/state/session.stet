@@ -7,7 +7,9 @@ import ../rules/offers
 import ../rules/samples { layout_for, samples_for }
 import ../rules/shot { Shot }
 
-live saved = storage.slot("game", Game(1))
+const first_game = Game(1)
+
+live saved = storage.slot("game", first_game)
 
 pub live game = @saved.value
 
@@ -60,4 +62,8 @@ pub fn shake() { make(it => it.shake()) }
 pub fn shoot(shot: Shot) -> Bool { make(it => it.shoot(shot)) }
 pub fn next_table() { make(it => it.next_table()) }
 pub fn buy(thing: Belonging) { make(it => it.buy(thing)) }
-pub fn begin(number: Evening) { make(it => it = Game(number)) }
+
+// Another tab may have played on since the player agreed to lose this game, and then it's kept.
+pub fn begin(number: Evening, replaced: Game) {
+  make(it => if it == replaced { it = Game(number) })
+}

@@ -23,7 +23,9 @@ task celebrate {
 }
 
 fn begin() {
-  session.begin(@next_evening else return)
+  number = @next_evening else return
+  replaced = copy session.game
+  session.begin(number, replaced)
   @is_open = false
 }
 
