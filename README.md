@@ -7,7 +7,7 @@ A crocodile has six of your things, and sells them back for teeth. You win teeth
 3. **Shake on it, aim and shoot once.** Drag on the table, or use the arrow keys (with Shift for a fine turn) and S. Each clause is marked as the balls roll, and you can wind through the replay.
 4. **Buy everything back** within eight tables. Four of the things help you play, and one of those adds two tables.
 
-The game is saved in the browser. Evenings are numbered, and the same number gives a friend the same tables.
+The game is saved in the browser. Evenings are numbered, and the same number gives a friend the same tables. "Start afresh" asks first if the evening is under way, which means that it isn't over and has had a handshake or a shot. The question opens on "Keep it", so to lose the evening you have to click "Lose it" or move the focus there.
 
     stet run --watch    # serves the page, and prints its address
     stet test
@@ -17,7 +17,6 @@ Stet's pages are experimental. This one has been tried only in Chromium.
 
 ## Questions for the owner
 
-- **Should "Start afresh" ask first?** It replaces an unfinished evening at one press, or at Enter in the number's field, and there's no way back. It could ask while there are shots left, or each evening could have its own save.
 - **Should the page say when it can't read a save?** It begins evening 1 without a word, and keeps the old text in the browser, where a player won't find it.
 - **Should the aim be saved?** A reload keeps the deal, but puts the cue back to 0° and its first power.
 
@@ -32,6 +31,7 @@ These are proved, for calls that return:
 - He hears a clause unless the slip is full or it's there already.
 - The claim and the price can't change between the handshake and the shot, and each table gets one shot. Its round keeps the clauses, the price and the shot that gave its verdict. No move changes the evening's number, an earlier round or a purchase.
 - The evening is over exactly when you have everything back, or have shot at eight tables, or ten with the watch. While it's over there's no new deal or table, though a handshake from before the last purchase still gets its shot.
+- Nothing on the page begins another evening in place of one that's under way, unless a question has been answered yes.
 - The table, the samples, the paid shots and the offer that the views are given are the game's own, and the events of your replay are the ones that were judged.
 - A clause is settled as soon as anything that it names has been done, and then stays that way.
 - A counter-offer quotes the real price, is a raise, is for a new clause, makes a claim that no paid shot fits, and came true in at least one of his shots. He checks the raise and the true shot each time, and otherwise makes none.
@@ -52,6 +52,7 @@ These are only tested:
 - That he usually has a counter-offer, though they can run out once he has paid for many shots. That the page hands the paid shots to his counter-offers and to the quote for a draft clause.
 - That his shot replaces yours only when you ask after a failed claim, and that it makes the claim true.
 - What the page draws and says, and its controls, including on later evenings and tables, and on phones held either way up. While the balls roll, the slip tells only of events that have been shown. Every page test also checks that a handshake is at the price on show.
+- What the question before "Start afresh" says, that Enter, Escape and a double click keep the evening, and that a yes is dropped if another tab has moved since.
 - Saving, including that an old save still loads, and that a reload or a second tab gives no second shot. If a tab has missed another's moves, a press there brings it up to date and does nothing else. A browser that won't save loses the game at a reload, and starting an evening afresh gives its tables again.
 
 How the sounds sound is neither proved nor tested.

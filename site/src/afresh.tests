@@ -1,6 +1,8 @@
 // An evening that's under way is lost only if the player agrees to that.
-import test_tabs { BrowserTab, css }
-import ./helpers { open_saved }
+import json
+import test_tabs { BrowserTab, css, wait }
+import ./helpers { after_winning, open_saved }
+import ./rules/belongings { Belonging }
 import ./rules/clauses { Clause, Feat }
 import ./rules/game { Game }
 import ./rules/shot { Shot }
@@ -39,4 +41,76 @@ test "the page asks before losing an evening, and a second Enter keeps it" {
   tab.click("Start afresh")
   tab.click("Lose it")
   expect tab.is_visible("Evening 7") and tab.texts(css(".tally strong")) == ["0 teeth"]
+}
+
+test "it asks from the first handshake on, and before that starts at once" {
+  moves = each(0..=4)
+  tab = open_saved(after_moves(moves))
+  choose_evening_7(tab, after_moves(moves))
+  tab.click("Start afresh")
+  expect question(tab).is_empty() == (moves < 2)
+  expect tab.stored(:local, "game")
+    == json.encode(if moves < 2 { Game(7) } else { after_moves(moves) })
+}
+
+test "an evening that's over is replaced at once" {
+  var game = after_winning(each(6, 8))
+  if not game.is_over() {
+    for thing in Belonging.all { game.buy(thing) }
+  }
+
+  tab = open_saved(game)
+  if not game.is_won() { tab.click("Say goodnight") }
+  tab.type(number_field, "7")
+  tab.click("Start afresh")
+  expect tab.is_visible("Evening 7") and question(tab).is_empty()
+}
+
+test "the question counts the teeth in hand and the belongings that are back" {
+  var game = after_winning(2, evening: 52)
+  won = game.teeth
+  game.buy(:boot)
+  tab = open_saved(game)
+  choose_evening_7(tab, game)
+  tab.click("Start afresh")
+  expect question(tab) == [
+    "Lose evening 52?",
+    "You would lose its {won - 10} teeth and 1 belonging, and begin evening 7.",
+  ]
+}
+
+test "no run of Enter and Escape loses an evening" {
+  game = after_moves(3)
+  tab = open_saved(game)
+  choose_evening_7(tab, game)
+  for key in ["enter", each("enter", "escape"), each("enter", "escape"), "enter", "enter"] {
+    tab.press(key)
+    expect tab.stored(:local, "game") == json.encode(game)
+  }
+}
+
+// The window's height decides which part of the question comes up under the pointer.
+test "a double click leaves the question open, and Enter then keeps the evening" {
+  set_time_limit(120s)
+  game = after_moves(3)
+  tab = open_saved(game)
+  choose_evening_7(tab, game)
+  for (width, height) in [(1280, 800), (740, 360), (740, 200), (320, 568), (320, 200)] {
+    tab.resize(width, height)
+    tab.double_click("Start afresh")
+    wait(1s)
+    expect not question(tab).is_empty()
+    tab.press("enter")
+    expect tab.stored(:local, "game") == json.encode(game)
+  }
+}
+
+test "a yes is only for the game that was asked about, and not what another tab has made of it" {
+  tab = open_saved(after_moves(2))
+  choose_evening_7(tab, after_moves(2))
+  tab.click("Start afresh")
+  newest = json.encode(after_moves(3))
+  tab.store(:local, "game", newest, is_heard: each(true, false))
+  tab.click("Lose it")
+  expect tab.stored(:local, "game") == newest and tab.texts(css(".tally strong")) == ["7 teeth"]
 }

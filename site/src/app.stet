@@ -40,5 +40,6 @@ view Page() {
     <div class="scene"><Crocodile/><Billiards/><Shelf/></div>
     <div class="dealings"><Speech/><Slip/></div>
     <Reckoning/>
+    <dialog.ConfirmDialog/>
   </main>
 }

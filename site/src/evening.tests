@@ -51,6 +51,7 @@ test "an evening's number chooses its tables, and a bad number is refused" {
 
   tab.type("Number of the next evening", "1")
   tab.click("Start afresh")
+  tab.click("Lose it")
   expect tab.texts(css(".tally > *")) == ["Table 1 of 8", "0 teeth"]
   expect tab.attribute(css(".ball.white"), "transform") == "translate(345.1 186.3)"
 
@@ -83,6 +84,7 @@ test "a game that has got ahead of its last save, or has none that can be read, 
   tab.click("Evening 1")
   tab.type("Number of the next evening", "7")
   tab.click("Start afresh")
+  tab.click("Lose it")
   tab.click("Add")
   tab.click("Shake on it")
   expect tab.is_visible("Evening 7") and tab.is_visible("Shoot")

@@ -2,8 +2,8 @@
 import widgets/dialog { Dialog }
 import ../rules/banter { farewell }
 import ../rules/belongings { Belonging }
-import ../rules/game { Evening, Round, last_evening }
-import ../rules/wording { capitalized, clause_text }
+import ../rules/game { Evening, Game, Round, last_evening }
+import ../rules/wording { capitalized, clause_text, teeth_text }
 import ../state/session
 import ./final_button { FinalButton }
 import ./pictures { Picture }
@@ -22,11 +22,25 @@ task celebrate {
   open()
 }
 
-fn begin() {
+action begin() {
+  skip if running
+
   number = @next_evening else return
   replaced = copy session.game
+  if replaced.is_under_way() and not await agrees_to_lose(replaced, number) { return }
   session.begin(number, replaced)
   @is_open = false
+}
+
+fn agrees_to_lose(game: Game, next: Evening) -> Bool {
+  things = game.returned.size.with_noun("belonging", "belongings")
+  await dialog.confirm(
+    "Lose evening {game.evening}?",
+    detail: "You would lose its {teeth_text(game.teeth)} and {things}, and begin evening {next}.",
+    accept: "Lose it",
+    decline: "Keep it",
+    is_destructive: true,
+  )
 }
 
 live heading = if session.game.is_won() {
