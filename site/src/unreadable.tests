@@ -1,6 +1,7 @@
 // A save that can't be read gives way to evening 1, and the player has to be told.
+import json
 import test_tabs { BrowserTab, css }
-import ./helpers { open_stored }
+import ./helpers { after_winning, open_game, open_stored }
 
 with test_tabs
 
@@ -16,4 +17,37 @@ test "the page says that the save couldn't be read, until a move is made" {
   expect not is_told(tab)
   tab.reload()
   expect tab.count(css(".clauses li")) == 1 and not is_told(tab)
+}
+
+test "however a save is damaged, the player gets that evening back or is told" {
+  set_time_limit(120s)
+  save = json.encode(after_winning(1, evening: 52))
+  cut_short = List.filled_by(4, quarters => "{save[..save.size * quarters / 4]}")
+  changed = [
+    save.replace(`"teeth":`, `"teeth":1`),
+    save.replace(`"evening":52`, `"evening":0`),
+    save.replace("bargaining", "dancing"),
+    save.replace(`"teeth":`, `"hats":2,"teeth":`),
+  ]
+
+  tab = open_game()
+  for text in cut_short + changed + ["null", "[]", save] {
+    tab.store(:local, "game", text)
+    tab.reload()
+    expect is_told(tab) != tab.is_visible("Evening 52")
+  }
+}
+
+test "when a save is damaged under an open tab, that plays on with the evening or tells of it" {
+  had_evening = each(true, false)
+  tab = if had_evening {
+    open_stored(json.encode(after_winning(1, evening: 52)))
+  } else {
+    open_game()
+  }
+
+  is_heard = each(true, false)
+  tab.store(:local, "game", "\{", is_heard: is_heard)
+  if not is_heard { tab.click("Add") }
+  expect is_told(tab) != had_evening and tab.is_visible("Evening 52") == had_evening
 }
