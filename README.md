@@ -7,7 +7,9 @@ A crocodile has six of your things, and sells them back for teeth. You win teeth
 3. **Shake on it, aim and shoot once.** Drag on the table, or use the arrow keys (with Shift for a fine turn) and S. Each clause is marked as the balls roll, and you can wind through the replay.
 4. **Buy everything back** within eight tables. Four of the things help you play, and one of those adds two tables.
 
-The game is saved in the browser. Evenings are numbered, and the same number gives a friend the same tables. "Start afresh" asks first if the evening is under way, which means that it isn't over and has had a handshake or a shot. The question opens on "Keep it", so to lose the evening you have to click "Lose it" or move the focus there.
+The game is saved in the browser. If the save can't be read, the page begins evening 1 and says so, until you dismiss that or make a move.
+
+Evenings are numbered, and the same number gives a friend the same tables. "Start afresh" asks first if the evening is under way, which means that it isn't over and has had a handshake or a shot. The question opens on "Keep it", so to lose the evening you have to click "Lose it" or move the focus there.
 
     stet run --watch    # serves the page, and prints its address
     stet test
@@ -15,10 +17,11 @@ The game is saved in the browser. Evenings are numbered, and the same number giv
 
 Stet's pages are experimental. This one has been tried only in Chromium.
 
-## Questions for the owner
+## Limits
 
-- **Should the page say when it can't read a save?** It begins evening 1 without a word, and keeps the old text in the browser, where a player won't find it.
-- **Should the aim be saved?** A reload keeps the deal, but puts the cue back to 0° and its first power.
+- A reload keeps the deal, but puts the cue back to 0° and its first power.
+- A save is checked as it loads, for its teeth and its limits. But it isn't replayed, so a careful forgery loads.
+- A save that has been deleted, as by clearing the site's data, looks like a first visit.
 
 ## The rules that it keeps
 
@@ -42,7 +45,7 @@ The proofs stop here:
 
 - They take the physics' list of events as given, and suppose that laying out a table and playing a shot return.
 - Those about the views' values and the sound rest on Stet's experimental model of a page. None says what a view draws, or which move a button makes.
-- That each price and verdict is the true one holds for a game that was begun and played by its moves. A save is checked as it loads, for its teeth and its limits, and is set aside if it fails. But it isn't replayed, so a careful forgery gets by.
+- That each price and verdict is the true one holds for a game that was begun and played by its moves. A save that's loaded is taken at its word.
 
 These are only tested:
 
@@ -53,7 +56,8 @@ These are only tested:
 - That his shot replaces yours only when you ask after a failed claim, and that it makes the claim true.
 - What the page draws and says, and its controls, including on later evenings and tables, and on phones held either way up. While the balls roll, the slip tells only of events that have been shown. Every page test also checks that a handshake is at the price on show.
 - What the question before "Start afresh" says, that Enter, Escape and a double click keep the evening, and that a yes is dropped if another tab has moved since.
-- Saving, including that an old save still loads, and that a reload or a second tab gives no second shot. If a tab has missed another's moves, a press there brings it up to date and does nothing else. A browser that won't save loses the game at a reload, and starting an evening afresh gives its tables again.
+- That you're told of a save that can't be read. A tab that had already read it plays on with its own copy.
+- Saving, including that an old save still loads and keeps its handshake, even one that he would now refuse, and that a reload or a second tab gives no second shot. If a tab has missed another's moves, a press there brings it up to date and does nothing else. A browser that won't save loses the game at a reload, and starting an evening afresh gives its tables again.
 
 How the sounds sound is neither proved nor tested.
 
@@ -70,9 +74,9 @@ How the sounds sound is neither proved nor tested.
 
 site/src/rules has the rules and their claims, with no vars or views. site/src/state has the saved game, the aim and the playback, with the claims that tie them to the rules, and site/src/views draws them. The page tests are in site/src.
 
-It uses Stet's look, icons, dialog and shortcuts. It leaves out these parts:
+It uses Stet's look, icons, dialog, toasts and shortcuts. It leaves out these parts:
 
 - data_table, since the events and the rounds are short lists whose order is their meaning.
 - sortable, since the order of a claim's clauses doesn't change its price or its truth.
 - menus and combobox, since a plain select suits nine choices.
-- toasts and tooltips, since the crocodile gives the news and each belonging's use is printed under it.
+- tooltips, since each belonging's use is printed under it.

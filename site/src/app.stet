@@ -7,6 +7,7 @@ import ./state/sound
 import ./views/billiards { Billiards }
 import ./views/crocodile { Crocodile }
 import ./views/help { Help }
+import ./views/lost_save { LostSave }
 import ./views/reckoning { Reckoning }
 import ./views/shelf { Shelf }
 import ./views/slip { Slip }
@@ -40,6 +41,7 @@ view Page() {
     <div class="scene"><Crocodile/><Billiards/><Shelf/></div>
     <div class="dealings"><Speech/><Slip/></div>
     <Reckoning/>
+    <LostSave/>
     <dialog.ConfirmDialog/>
   </main>
 }

@@ -116,6 +116,7 @@ const reworded_save = `{"evening":1,"table_number":2,"stage":{"aiming":9},"claus
 
 test "an old save's handshake is honored, and its paid shots count from then on" {
   tab = open_stored(reworded_save)
+  expect tab.count(css(".toast")) == 0
   expect offer(tab) == ["Agreed, if it all comes true", "9 teeth"]
   for _ in 0..75 { tab.press_in(css("#billiards"), "right") }
   shoot(tab)

@@ -1,6 +1,6 @@
 // A save that can't be read gives way to evening 1, and the player has to be told.
 import json
-import test_tabs { BrowserTab, css }
+import test_tabs { BrowserTab, css, wait }
 import ./helpers { after_winning, open_game, open_stored }
 
 with test_tabs
@@ -50,4 +50,39 @@ test "when a save is damaged under an open tab, that plays on with the evening o
   tab.store(:local, "game", "\{", is_heard: is_heard)
   if not is_heard { tab.click("Add") }
   expect is_told(tab) != had_evening and tab.is_visible("Evening 52") == had_evening
+}
+
+test "a first visit says nothing" {
+  tab = open_game()
+  tab.reload()
+  expect tab.count(css(".toast")) == 0
+}
+
+test "the notice outlasts a wait, a reload and a draft, and once dismissed it stays away" {
+  tab = open_stored("\{")
+  tab.reload()
+  tab.click("never happens")
+  wait(10m)
+  expect is_told(tab)
+  tab.click(each("Dismiss", "Play on"))
+  expect not is_told(tab)
+  tab.reload()
+  expect not is_told(tab) and tab.stored(:local, "game.unread") == "\{"
+}
+
+test "starting evening 1 afresh is a move too" {
+  tab = open_stored("\{")
+  tab.click("Evening 1")
+  tab.type("Number of the next evening", "1")
+  tab.click("Start afresh")
+  expect not is_told(tab)
+  tab.reload()
+  expect not is_told(tab)
+}
+
+test "a move clears the notice even if it can't be saved" {
+  tab = open_stored("\{")
+  tab.set_storage_full(true)
+  tab.click("Add")
+  expect not is_told(tab) and tab.count(css(".clauses li")) == 1
 }

@@ -1,4 +1,5 @@
 // The evening that's being played. It's saved at every move, so a reload never gives a second shot.
+import json
 import storage
 import ../rules/belongings { Belonging }
 import ../rules/clauses { Clause }
@@ -7,11 +8,16 @@ import ../rules/offers
 import ../rules/samples { layout_for, samples_for }
 import ../rules/shot { Shot }
 
+const save_key = "game"
 const first_game = Game(1)
 
-live saved = storage.slot("game", first_game)
+live saved = storage.slot(save_key, first_game)
 
 pub live game = @saved.value
+
+// The first game stands in for a save that couldn't be read, and no move has been made in it. A tab
+// that had read the save before it was damaged still has its own game.
+pub live is_save_lost = @saved.is_unreadable and @saved.found is none
 
 // These two are named so that what follows is worked out once a table, and not at every move.
 pub live evening = @game.evening
@@ -45,17 +51,32 @@ tested claim if @game.stage is :aiming(agreed) {
   agreed == offers.full_price(@game.clauses, @samples)
 }
 
-// If another tab has changed the game, the player chose this move without seeing that. So the move
-// is dropped, this tab catches up, and the result is false.
+// If another tab has changed the game, or the save has been lost, the player chose this move without
+// seeing that. So the move is dropped, this tab catches up, and the result is false.
 fn make(move: pure fn(edit Game)) -> ignorable Bool {
   shown = copy @game
-  @saved.change(newest => {
+  was_save_lost = @is_save_lost
+  @saved.read_again()
+  if @is_save_lost and not was_save_lost { return false }
+
+  is_made = @saved.change(newest => {
     if newest != shown { return false }
     move(edit newest)
     true
   })
+
+  if @saved.is_unreadable { replace_unreadable_save() }
+  is_made
 }
 
+// The slot does this itself, but not after a move that changes nothing, and then a reload would tell
+// of the loss again.
+fn replace_unreadable_save() {
+  is_kept = Storage.set(:local, "{save_key}.unread", Storage.get(:local, save_key))
+  if is_kept { _ = Storage.set(:local, save_key, json.encode(@game)) }
+}
+
+pub fn accept_lost_save() { make(_ => {}) }
 pub fn add_clause(clause: Clause) { make(it => it.add_clause(clause)) }
 pub fn remove_clause(clause: Clause) { make(it => it.remove_clause(clause)) }
 pub fn shake() { make(it => it.shake()) }
