@@ -132,3 +132,9 @@ test "late in the evening he still dares only claims that he'll pay for" {
   for _ in 0..3 { tab.click("Say it") }
   expect tab.count(css(".clauses li")) == 3 and tab.is_enabled("Shake on it")
 }
+
+test "a double click on 'Say it' takes only the dare that was read" {
+  tab = open_tab("/")
+  tab.double_click("Say it")
+  expect tab.texts(css(".clauses li")) == ["Red hits two cushions before blue moves"]
+}
