@@ -54,7 +54,7 @@ These are only tested:
 - The English for each clause, explanation and remark, and that no two clauses read the same.
 - That he usually has a counter-offer, though they can run out once he has paid for many shots. That the page hands the paid shots to his counter-offers and to the quote for a draft clause.
 - That his shot replaces yours only when you ask after a failed claim, and that it makes the claim true.
-- What the page draws and says, and its controls, including on later evenings and tables, and on phones held either way up. While the balls roll, the slip tells only of events that have been shown. Every page test also checks that a handshake is at the price on show.
+- What the page draws and says, and its controls, including on later evenings and tables, and on phones held either way up. A double click makes one move. While the balls roll, the slip tells only of events that have been shown. Every page test also checks that a handshake is at the price on show.
 - What the question before "Start afresh" says, that Enter, Escape and a double click keep the evening, and that a yes is dropped if another tab has moved since.
 - That you're told of a save that can't be read. A tab that had already read it plays on with its own copy.
 - Saving, including that an old save still loads and keeps its handshake, even one that he would now refuse, and that a reload or a second tab gives no second shot. If a tab has missed another's moves, a press there brings it up to date and does nothing else. A browser that won't save loses the game at a reload, and starting an evening afresh gives its tables again.

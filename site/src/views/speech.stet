@@ -1,6 +1,6 @@
 // The crocodile's speech bubble.
 import ../rules/banter { remark }
-import ../rules/dares { dare_for }
+import ../rules/dares { Dare, dare_for }
 import ../rules/wording { clause_text, teeth_text }
 import ../state/playback
 import ../state/session
@@ -10,6 +10,11 @@ live dare = if session.game.has_room() and not session.game.is_over() {
   dare_for(session.game.clauses, session.samples, session.paid_shots)
 } else {
   none
+}
+
+// The next dare appears beside the same button, so the second half of a double click is ignored.
+fn take_dare(offered: Dare, click: PointerEvent) {
+  if click.click_count <= 1 { session.add_clause(offered.clause) }
 }
 
 pub view Speech() {
@@ -29,7 +34,7 @@ pub view Speech() {
           "” and I’ll make it "
           <strong>{teeth_text(dare.price)}</strong> "."
         </p>
-        <button class="small" on.click={session.add_clause(dare.clause)}>"Say it"</button>
+        <button class="small" on.click={take_dare(dare, event)}>"Say it"</button>
       </div>
     }
   </section>
