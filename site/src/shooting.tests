@@ -84,3 +84,11 @@ test "a double click on the handshake doesn't shoot" {
   tab.double_click("Shake on it")
   expect tab.is_visible("Shoot")
 }
+
+test "Shift+S shoots" {
+  tab = open_game()
+  tab.double_click("Say it")
+  tab.click("Shake on it")
+  tab.press("shift+s")
+  expect tab.is_visible("At stake")
+}
