@@ -7,8 +7,8 @@ import ./rules/dares { dare_for }
 import ./rules/game { Evening, Game }
 import ./rules/samples { samples_for }
 
-pub fn open_game() -> BrowserTab {
-  tab = open_tab("/")
+pub fn open_game(browser: Str = "tab") -> BrowserTab {
+  tab = open_tab("/", browser: browser)
   tab.set_frame_rate(5)
   tab
 }

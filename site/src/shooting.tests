@@ -1,10 +1,11 @@
 import test_tabs { BrowserTab, css, wait }
 import ./helpers { aim_at, open_game, say, shoot }
+import ./views/aiming { cue_keys }
 
 with test_tabs
 
-fn open_aiming() -> BrowserTab {
-  tab = open_game()
+fn open_aiming(browser: Str = "tab") -> BrowserTab {
+  tab = open_game(browser: browser)
   say(tab, "white", "hits a cushion")
   tab.click("Shake on it")
   tab
@@ -91,4 +92,18 @@ test "Shift+S shoots" {
   tab.click("Shake on it")
   tab.press("shift+s")
   expect tab.is_visible("At stake")
+}
+
+test "Shift makes a turn fine, and makes no difference to the cue's other keys" {
+  set_time_limit(120s)
+  for command in cue_keys.filter(it => it.id is not :turn(_)) {
+    plain = open_aiming(browser: "plain-{command.keys}")
+    shifted = open_aiming(browser: "shifted-{command.keys}")
+    before = plain.screen()
+    plain.press(command.keys)
+    shifted.key_down("shift")
+    shifted.press(command.keys)
+    wait(8s)
+    expect plain.screen() != before and shifted.screen() == plain.screen()
+  }
 }
