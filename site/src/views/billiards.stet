@@ -5,7 +5,7 @@ import ../rules/vector { Vector }
 import ../state/aim
 import ../state/playback
 import ../state/session
-import ./aiming { cue_keys, move_cue }
+import ./aiming { heard_keys, move_cue }
 import ./balls { Balls }
 import ./cue { Bearings, Cue, Guide }
 import ./furniture { Furniture, rail }
@@ -44,7 +44,7 @@ pub view Billiards() {
     on.pointermove={if @held_pointer == event.id { aim.point_at(table_point(event)) }}
     on.pointerup={@held_pointer = none}
     on.pointercancel={@held_pointer = none}
-    on.keydown={if @is_aiming and @listener.press(event, cue_keys) is some(move) { move_cue(move) }}
+    on.keydown={if @is_aiming and @listener.press(event, heard_keys) is some(move) { move_cue(move) }}
   >
     <Furniture/>
     if session.game.stage == :bargaining { <SampleTrails/> }
