@@ -51,8 +51,8 @@ tested claim if @game.stage is :aiming(agreed) {
   agreed == offers.full_price(@game.clauses, @samples)
 }
 
-// If another tab has changed the game, or the save has been lost, the player chose this move without
-// seeing that. So the move is dropped, this tab catches up, and the result is false.
+// If another tab has changed the game, or the save has been lost, the player chose this move
+// without seeing that. So the move is dropped, this tab catches up, and the result is false.
 fn make(move: pure fn(edit Game)) -> ignorable Bool {
   shown = copy @game
   was_save_lost = @is_save_lost
@@ -69,14 +69,17 @@ fn make(move: pure fn(edit Game)) -> ignorable Bool {
   is_made
 }
 
-// The slot does this itself, but not after a move that changes nothing, and then a reload would tell
-// of the loss again.
+// The slot does this itself, but not after a move that changes nothing, and then a reload would
+// tell of the loss again.
 fn replace_unreadable_save() {
   is_kept = Storage.set(:local, "{save_key}.unread", Storage.get(:local, save_key))
   if is_kept { _ = Storage.set(:local, save_key, json.encode(@game)) }
 }
 
-pub fn accept_lost_save() { make(_ => {}) }
+pub fn accept_lost_save() {
+  make(_ => {})
+}
+
 pub fn add_clause(clause: Clause) { make(it => it.add_clause(clause)) }
 pub fn remove_clause(clause: Clause) { make(it => it.remove_clause(clause)) }
 pub fn shake() { make(it => it.shake()) }

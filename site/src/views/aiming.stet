@@ -18,9 +18,10 @@ pub const cue_keys: List<Command<CueMove>> = [
 ]
 
 // Shift may still be down after a fine turn, so every key works with it. The earlier command wins.
-pub const heard_keys: List<Command<CueMove>> = cue_keys + cue_keys
-  .filter(it => not it.keys.starts_with("shift+"))
-  .map(it => Command { ..it, keys: "shift+{it.keys}" })
+pub const heard_keys: List<Command<CueMove>> = cue_keys
+  + cue_keys
+    .filter(it => not it.keys.starts_with("shift+"))
+    .map(it => Command { ..it, keys: "shift+{it.keys}" })
 
 pub fn move_cue(move: CueMove) {
   match move {

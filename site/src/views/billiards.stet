@@ -44,7 +44,9 @@ pub view Billiards() {
     on.pointermove={if @held_pointer == event.id { aim.point_at(table_point(event)) }}
     on.pointerup={@held_pointer = none}
     on.pointercancel={@held_pointer = none}
-    on.keydown={if @is_aiming and @listener.press(event, heard_keys) is some(move) { move_cue(move) }}
+    on.keydown={
+      if @is_aiming and @listener.press(event, heard_keys) is some(move) { move_cue(move) }
+    }
   >
     <Furniture/>
     if session.game.stage == :bargaining { <SampleTrails/> }
