@@ -39,10 +39,11 @@ These are proved, for calls that return:
 - A clause is settled as soon as anything that it names has been done, and then stays that way.
 - A counter-offer quotes the real price, is a raise, is for a new clause, makes a claim that no paid shot fits, and came true in at least one of his shots. He checks the raise and the true shot each time, and otherwise makes none.
 - Every tooth that you've won is in your hand or was spent. You can buy whatever you can afford, at its price, and you never owe any teeth or buy a thing twice.
-- No event of a shot starts a sound while the sound is off.
+- The page starts no sound while the sound is off. Only state/sound.stet may use the browser's audio, and every way to its one function that does goes through a check of the switch.
 
 The proofs stop here:
 
+- Nothing stops a second function in state/sound.stet from using the browser's audio by itself.
 - They take the physics' list of events as given, and suppose that laying out a table and playing a shot return.
 - Those about the views' values and the sound rest on Stet's experimental model of a page. None says what a view draws, or which move a button makes.
 - That each price and verdict is the true one holds for a game that was begun and played by its moves. A save that's loaded is taken at its word.

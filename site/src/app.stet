@@ -21,6 +21,9 @@ claim before session.begin(_, replaced) {
 
 claim never uses Game.new except [session.begin]
 
+// The page is silent while the sound is off, since `play` asks first and nothing can go around it.
+claim never uses sound.knock except [sound.play]
+
 view Page() {
   <main class="page dark">
     <header>
