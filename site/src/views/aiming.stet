@@ -17,11 +17,11 @@ pub const cue_keys: List<Command<CueMove>> = [
   Command { id: :shoot, label: "Shoot", keys: "s" },
 ]
 
-// Shift may still be down after a fine turn, so every key works with it. The earlier command wins.
-pub const heard_keys: List<Command<CueMove>> = cue_keys
-  + cue_keys
-    .filter(it => not it.keys.starts_with("shift+"))
-    .map(it => Command { ..it, keys: "shift+{it.keys}" })
+// Shift may still be down after a fine turn, so the keys that it doesn't change work with it too.
+const shifted_keys: List<Command<CueMove>> =
+  cue_keys.filter(it => it.id is not :turn(_)).map(it => Command { ..it, keys: "shift+{it.keys}" })
+
+pub const heard_keys: List<Command<CueMove>> = cue_keys + shifted_keys
 
 pub fn move_cue(move: CueMove) {
   match move {
