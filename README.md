@@ -34,18 +34,18 @@ These are proved, for calls that return:
 - He hears a clause unless the slip is full or it's there already.
 - The claim and the price can't change between the handshake and the shot, and each table gets one shot. Its round keeps the clauses, the price and the shot that gave its verdict. No move changes the evening's number, an earlier round or a purchase.
 - The evening is over exactly when you have everything back, or have shot at eight tables, or ten with the watch. While it's over there's no new deal or table, though a handshake from before the last purchase still gets its shot.
-- Nothing on the page begins another evening in place of one that's under way, unless a question has been answered yes.
+- No control asks for a new evening in place of one that's under way, unless a question has been answered yes. Which question that was, and that only the game it named is replaced, are only tested.
 - The table, the samples, the paid shots and the offer that the views are given are the game's own, and the events of your replay are the ones that were judged.
 - A clause is settled as soon as anything that it names has been done, and then stays that way.
 - A counter-offer quotes the real price, is a raise, is for a new clause, makes a claim that no paid shot fits, and came true in at least one of his shots. He checks the raise and the true shot each time, and otherwise makes none.
 - Every tooth that you've won is in your hand or was spent. You can buy whatever you can afford, at its price, and you never owe any teeth or buy a thing twice.
-- The page starts no sound while the sound is off. Only state/sound.stet may use the browser's audio, and every way to its one function that does goes through a check of the switch.
+- The page starts no sound while the sound is off. Only state/sound.stet may use the browser's audio, and the function there that makes the sounds can be reached only past a check that the sound is on.
 
 The proofs stop here:
 
-- Nothing stops a second function in state/sound.stet from using the browser's audio by itself.
 - They take the physics' list of events as given, and suppose that laying out a table and playing a shot return.
 - Those about the views' values and the sound rest on Stet's experimental model of a page. None says what a view draws, or which move a button makes.
+- Nothing stops a new function in state/sound.stet from using the browser's audio by itself, or one in state/session.stet from overwriting the save.
 - That each price and verdict is the true one holds for a game that was begun and played by its moves. A save that's loaded is taken at its word.
 
 These are only tested:
