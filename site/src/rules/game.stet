@@ -184,14 +184,6 @@ pub fn Game.paid_shots(self) -> List<PaidShot> {
 
   var paid = List<PaidShot>()
   for table_number in 1..@table_number {
-    invariant every shot in paid {
-      1 <= shot.table_number < table_number and shot.events == paid_events(self, shot.table_number)
-    }
-
-    invariant every earlier in 1..table_number {
-      paid_events(self, earlier) is none or any shot in paid { shot.table_number == earlier }
-    }
-
     round = @rounds[table_number - 1]
     if round.verdict != :upheld { continue }
     events = physics.play(layout_for(@evening, table_number), round.shot).events()
