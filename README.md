@@ -4,12 +4,18 @@ A crocodile has six of your things, and sells them back for teeth. You win teeth
 
 1. **Build a claim** from clauses, such as "red hits two cushions before blue moves" and "nothing touches green".
 2. **Bargain.** He has tried 400 random shots on the same table. Each one that fits your claim lights one of his scales and leaves its trails on the cloth, and the fewer there are, the more he offers. He makes counter-offers too. But he remembers the shots that he has paid for this evening, and offers nothing if one of them would have made your whole claim true.
-3. **Shake on it, aim and shoot once.** Drag on the table, or use the arrow keys (with Shift for a fine turn) and S. Each clause is marked as the balls roll, and you can wind through the replay.
-4. **Buy everything back** within eight tables. Four of the things help you play, and one of those adds two tables.
+3. **Rehearse,** up to three times a table, before the handshake. Aim by dragging on the table, or with the arrow keys there (and Shift for a fine turn), and press "Rehearse" or R. Each clause, and the one that you're drafting, shows whether it held in each rehearsal.
+4. **Shake on it, and shoot once,** with "Shoot" or S. He chalks each direction that you rehearsed, and the real shot has to be at least 0.2° from all of them, whatever its power. Each clause is marked as the balls roll, and you can wind through the replay.
+5. **Practice** after the verdict, as often as you like and in any direction, until you leave the table. It changes nothing, and isn't saved.
+6. **Buy everything back** within eight tables. Four of the things help you play, and one of those adds two tables.
+
+A rehearsal is spent and saved as it's struck. It pays nothing, and changes no offer. Repeating its direction and power only replays it, and so does picking it from the list, which also sets the cue to it. Unused ones don't carry over, and there are none once the evening is over. Until the handshake the guide shows one event, even with the spectacles, and the compass shows nothing.
+
+The line under the table says which shot is on show, with its direction and power: the real one, a rehearsal, practice or his.
 
 The game is saved in the browser. If the save can't be read, the page begins evening 1 and says so, until you dismiss that or make a move.
 
-Evenings are numbered, and the same number gives a friend the same tables. "Start afresh" asks first if the evening is under way, which means that it isn't over and has had a handshake or a shot. The question opens on "Keep it", so to lose the evening you have to click "Lose it" or move the focus there.
+Evenings are numbered, and the same number gives a friend the same tables. "Start afresh" asks first if the evening is under way, which means that it isn't over and has had a rehearsal, a handshake or a shot. The question opens on "Keep it", so to lose the evening you have to click "Lose it" or move the focus there.
 
     stet run --watch    # serves the page, and prints its address
     stet test
