@@ -1,7 +1,8 @@
-// An evening with the crocodile. At each table the player builds a claim, shakes on it and shoots
-// once. A move that comes out of turn changes nothing.
+// An evening with the crocodile. At each table the player builds a claim, may rehearse, shakes on
+// it and shoots once. A move that comes out of turn changes nothing.
 import json { Json }
 import ./belongings { Belonging }
+import ./chalk { is_copy, too_near }
 import ./clauses { Clause, Verdict, all_hold, judge }
 import ./events { Event }
 import ./offers { PaidShot, Price, full_price, offer }
@@ -10,6 +11,7 @@ import ./samples { layout_for, samples_for }
 import ./shot { Shot }
 
 pub const last_evening = 9999
+pub const most_rehearsals = 3
 
 pub type Evening = Int where 1 <= it <= last_evening, "Choose a number from 1 to 9999."
 
@@ -31,6 +33,8 @@ pub type Game {
   pub readonly rounds: List<Round> = [],
   pub readonly returned: List<Belonging> = [],
   pub readonly teeth: Int = 0,
+  // These are this table's, in the order that they were struck.
+  pub readonly rehearsals: List<Shot> = [],
 }
   // Each table gets exactly one shot.
   claim @rounds.size == if @stage == :judged { @table_number } else { @table_number - 1 }
@@ -41,6 +45,23 @@ pub type Game {
   claim @teeth + @returned.sum(thing => thing.ransom) == @rounds.sum(round => round.winnings())
   // allow(slow-guard): There are only six belongings.
   claim every thing in @returned { @returned.count(other => other == thing) <= 1 }
+  // No table gets a fourth rehearsal, and its real shot is never a copy of one.
+  claim @rehearsals.size <= 3
+  // allow(slow-guard): There are at most three rehearsals.
+  claim if @stage == :judged and @rounds.last() is some(round) {
+    every rehearsal in @rehearsals { not is_copy(round.shot, rehearsal) }
+  }
+  // A table's rehearsals are never given back, and none is added after its handshake or the
+  // evening's end. The next table begins with none.
+  claim every method {
+    if @table_number != old @table_number {
+      old @stage == :judged and @table_number == old @table_number + 1 and @rehearsals.is_empty()
+    } else if old @stage == :bargaining and not old @is_over() {
+      @rehearsals.starts_with(old @rehearsals)
+    } else {
+      @rehearsals == old @rehearsals
+    }
+  }
   // No move, even one that's added later, changes the evening or what has been played or bought.
   claim every method {
     @evening == old @evening
@@ -121,6 +142,7 @@ fn clauses_with(returned: [Belonging]) -> Int {
 pub fn Game.new(evening: Evening) -> Game {
   claim result.evening == evening and result.table_number == 1 and result.stage == :bargaining
   claim result.clauses.is_empty() and result.returned.is_empty() and result.teeth == 0
+  claim result.rehearsals.is_empty()
   claim is_honest(result)
 
   Game { evening }
@@ -149,9 +171,16 @@ pub fn Game.is_over(self) -> Bool {
 
 // Whether beginning another evening would lose something that the player has to be asked about.
 pub fn Game.is_under_way(self) -> Bool {
-  claim result == (not @is_over() and (@rounds.size > 0 or @stage is :aiming(_)))
+  spec has_begun = @rounds.size > 0 or @stage is :aiming(_) or @rehearsals.size > 0
+  claim result == (not @is_over() and has_begun)
 
-  not @is_over() and (@table_number > 1 or @stage != :bargaining)
+  not @is_over() and (@table_number > 1 or @stage != :bargaining or not @rehearsals.is_empty())
+}
+
+pub fn Game.rehearsals_left(self) -> Size {
+  claim result == if @stage == :bargaining and not @is_over() { 3 - @rehearsals.size } else { 0 }
+
+  if @stage == :bargaining and not @is_over() { most_rehearsals - @rehearsals.size } else { 0 }
 }
 
 // This table's round, once its shot has been taken.
@@ -247,6 +276,20 @@ pub fn Game.remove_clause(edit self, clause: Clause) {
   if @stage == :bargaining { @clauses.retain(said => said != clause) }
 }
 
+// A shot that has been rehearsed at this table isn't spent again.
+pub fn Game.rehearse(edit self, shot: Shot) {
+  claim if old @rehearsals_left() > 0 and not old @rehearsals.has(shot) {
+    identical(self, Game { ..old self, rehearsals: old @rehearsals + [shot] })
+  } else {
+    identical(self, old self)
+  }
+
+  // It costs the player nothing, and earns nothing.
+  claim @price() == old @price() and @teeth == old @teeth and @rounds == old @rounds
+
+  if @rehearsals_left() > 0 and not @rehearsals.has(shot) { @rehearsals.push(shot) }
+}
+
 pub fn Game.shake(edit self) {
   claim if old @stage == :bargaining and old @price() > 0 and not old @is_won() {
     identical(self, Game { ..old self, stage: :aiming(old @price()) })
@@ -261,7 +304,8 @@ pub fn Game.shake(edit self) {
 
 pub fn Game.shoot(edit self, shot: Shot) {
   spec events = physics.play(layout_for(old @evening, old @table_number), shot).events()
-  claim if old @stage is :aiming(agreed) {
+  spec is_clear = every rehearsal in old @rehearsals { not is_copy(shot, rehearsal) }
+  claim if old @stage is :aiming(agreed) and is_clear {
     @teeth == old @teeth + (if all_hold(old @clauses, events) { agreed } else { 0 })
       and @round()?.verdict == judge(old @clauses, events)
   } else {
@@ -269,13 +313,14 @@ pub fn Game.shoot(edit self, shot: Shot) {
   }
 
   // The round keeps what was said, agreed and shot, since the replay and the account show those.
-  claim if old @stage is :aiming(agreed) {
+  claim if old @stage is :aiming(agreed) and is_clear {
     @round() == Round { clauses: @clauses, price: agreed, shot, verdict: judge(@clauses, events) }
       and @rounds[..@rounds.size - 1] == old @rounds
       and identical(self, Game { ..old self, stage: :judged, rounds: @rounds, teeth: @teeth })
   }
 
   :aiming(price) = @stage else return
+  if too_near(shot, @rehearsals) is not none { return }
   replay = physics.play(layout_for(@evening, @table_number), shot)
   round = Round { clauses: @clauses, price, shot, verdict: judge(@clauses, replay.events()) }
   @teeth += round.winnings()
@@ -291,6 +336,7 @@ pub fn Game.next_table(edit self) {
       table_number: @table_number,
       stage: :bargaining,
       clauses: [],
+      rehearsals: [],
     }) and @table_number == old @table_number + 1
   } else {
     identical(self, old self)
@@ -300,6 +346,7 @@ pub fn Game.next_table(edit self) {
   @table_number += 1
   @stage = :bargaining
   @clauses.clear()
+  @rehearsals.clear()
 }
 
 pub fn Game.buy(edit self, thing: Belonging) {

@@ -1,6 +1,7 @@
 import json
 import ./clauses { Feat }
 import ./dares { dare_for }
+import ./shot { Angle, Power }
 
 const red_drops = Clause.happens(Feat { ball: :red, deed: :drops })
 const white_drops = Clause.happens(Feat { ball: :white, deed: :drops })
@@ -163,4 +164,59 @@ test "a save may have a clause on its slip that he has paid for, which is worth 
   paid = `"clauses":[{"happens":{"ball":"green","deed":{"cushions":1}}}]`
   game = json.decode<Game>(first_release_save.replace(`"clauses":[]`, paid))
   expect game.teeth == 106 and game.seen_at() == 1 and game.price() == 0
+}
+
+fn shot_at(angle: Angle, power: Power = 25) -> Shot { Shot { angle, power } }
+
+test "a table allows three rehearsals, however close, and a repeat spends nothing" {
+  var game = Game(1)
+  expect game.rehearsals_left() == 3 and not game.is_under_way()
+  game.rehearse(shot_at(378))
+  game.rehearse(shot_at(378))
+  expect game.rehearsals_left() == 2 and game.is_under_way()
+  for tried in [shot_at(378, power: 40), shot_at(379), shot_at(750)] { game.rehearse(tried) }
+  expect game.rehearsals == [shot_at(378), shot_at(378, power: 40), shot_at(379)]
+  expect game.rehearsals_left() == 0 and game.teeth == 0
+}
+
+test "the handshake ends the rehearsals, and the unused ones don't carry over" {
+  var game = Game(1)
+  game.rehearse(shot_at(0))
+  game.add_clause(white_drops)
+  game.shake()
+  game.rehearse(shot_at(1))
+  game.shoot(shot_at(750))
+  game.rehearse(shot_at(750))
+  expect game.rehearsals == [shot_at(0)] and game.rehearsals_left() == 0
+  game.next_table()
+  expect game.rehearsals.is_empty() and game.rehearsals_left() == 3
+}
+
+test "the real shot is refused within 0.2° of a rehearsal, which isn't a paid shot" {
+  var game = Game(1)
+  game.rehearse(shot_at(0))
+  game.add_clause(white_drops)
+  game.shake()
+  for angle in [3599, 0, 1] { game.shoot(shot_at(angle)) }
+  expect game.stage == :aiming(7)
+
+  (angle, teeth, next_offer) = each((3598, 7, 0), (2, 0, 8))
+  game.shoot(shot_at(angle))
+  expect game.stage == :judged and game.teeth == teeth
+  game.next_table()
+  game.add_clause(white_drops)
+  expect game.price() == next_offer
+}
+
+test "a save with a fourth rehearsal, or a real shot on his chalk, isn't loaded" {
+  var game = Game(1)
+  for angle in [10, 20, 30] { game.rehearse(shot_at(angle)) }
+  play_table(edit game, white_drops, true)
+  save = json.encode(game)
+  expect json.try_decode<Game>(save) == game
+
+  last = json.encode(shot_at(30))
+  for forged in ["{last},{json.encode(shot_at(40))}", json.encode(game.rounds[0].shot)] {
+    expect json.try_decode<Game>(save.replace(last, forged)) is none
+  }
 }
