@@ -34,7 +34,7 @@ h1 em { color: var(--gold); }
   background: none;
   display: grid;
   /* The table is as large as it can be while the whole scene fits the window's height. */
-  grid-template-columns: minmax(0, max(36rem, (100dvh - 12.5rem) * 1.36)) 26rem;
+  grid-template-columns: minmax(0, max(36rem, (100dvh - 14rem) * 1.36)) 26rem;
   justify-content: center;
   align-items: start;
   gap: 0.4rem 1.5rem;
@@ -79,22 +79,23 @@ dialog.paper { width: 38rem; max-width: calc(100vw - 1rem); }
 }
 
 @media (max-width: 52rem) and (orientation: portrait) {
-  :root { scroll-padding-top: 56vw; }
-  #billiards { position: sticky; top: 0; z-index: 1; box-shadow: none; }
+  :root { scroll-padding-top: calc(56vw + 1.7rem); }
+  .on-show { position: sticky; top: 0; z-index: 1; background: var(--night); }
+  #billiards { box-shadow: none; }
 }
 
 /* A phone that's held sideways has the table on the left, where it stays while the rest scrolls. */
 @media (35rem < width <= 60rem) and (orientation: landscape) {
   .page {
     padding: 0.6rem;
-    /* The table is never taller than the window. */
-    grid-template: auto auto 1fr auto / minmax(0, 170svh) max(19rem, 42vw);
+    /* The table and its caption are never taller than the window. */
+    grid-template: auto auto 1fr auto / minmax(0, 170svh - 3rem) max(19rem, 42vw);
     gap: 0 0.9rem;
   }
 
   .page > header { flex-wrap: wrap; margin-bottom: 0.5rem; }
   .scene { display: contents; }
-  #billiards { grid-area: 3 / 1 / span 2; position: sticky; top: 0.3rem; }
+  .on-show { grid-area: 3 / 1 / span 2; position: sticky; top: 0.3rem; }
   .dealings { grid-area: 2 / 2 / span 2; }
   .shelf { grid-area: 4 / 2; }
 }

@@ -5,6 +5,7 @@ import ./state/playback
 import ./state/session
 import ./state/sound
 import ./views/billiards { Billiards }
+import ./views/caption { Caption }
 import ./views/crocodile { Crocodile }
 import ./views/help { Help }
 import ./views/lost_save { LostSave }
@@ -41,7 +42,11 @@ view Page() {
       </div>
       <Tally/>
     </header>
-    <div class="scene"><Crocodile/><Billiards/><Shelf/></div>
+    <div class="scene">
+      <Crocodile/>
+      <div class="on-show"><Billiards/><Caption/></div>
+      <Shelf/>
+    </div>
     <div class="dealings"><Speech/><Slip/></div>
     <Reckoning/>
     <LostSave/>

@@ -61,6 +61,8 @@ pub fn aim_at(tab: BrowserTab, x: F64, y: F64) {
   tab.pointer_up()
 }
 
+pub fn caption(tab: BrowserTab) -> Text { tab.texts(css(".caption"))[0] }
+
 pub fn shoot(tab: BrowserTab) {
   tab.click("Shoot")
   wait(8s)

@@ -1,5 +1,5 @@
 import test_tabs { BrowserTab, css, wait }
-import ./helpers { open_game, say, shake_on_mixed_claim, shoot }
+import ./helpers { caption, open_game, say, shake_on_mixed_claim, shoot }
 
 with test_tabs
 
@@ -77,12 +77,29 @@ test "he shows a shot that makes a failed claim true, but the next table shows t
   tab = open_failed_claim()
   tab.click("Watch him make it come true")
   wait(8s)
-  expect tab.count(css(".held")) == 3 and tab.is_visible("Your claim failed")
+  expect tab.count(css(".held")) == 3 and not tab.is_visible("Your claim failed")
+  expect not tab.has_text(css(".remark"), "that was not so")
   tab.click("Back to your shot")
   wait(8s)
-  expect tab.count(css(".failed")) == 1
+  expect tab.count(css(".failed")) == 1 and tab.is_visible("Your claim failed")
+  expect tab.has_text(css(".remark"), "that was not so")
 
   tab.click("Watch him make it come true")
   tab.click("Next table")
   expect tab.is_visible("On my next shot…") and tab.count(css(".trails")) == 0
+}
+
+test "the page says whose shot is on show, with its direction and power" {
+  tab = open_game()
+  say(tab, "red", "touches blue")
+  tab.click("Shake on it")
+  expect caption(tab) == "Lining up"
+  tab.click("+1°")
+  tab.click("Shoot")
+  expect caption(tab) == "Your real shot: 1.0°, 2.5 lengths"
+  wait(8s)
+  tab.click("Watch him make it come true")
+  expect caption(tab) == "His shot: 32.6°, 4.4 lengths"
+  tab.reload()
+  expect caption(tab) == "Your real shot: 1.0°, 2.5 lengths"
 }

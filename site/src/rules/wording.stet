@@ -1,6 +1,7 @@
-// Clauses and events in plain English.
+// Clauses, events and shots in plain English.
 import ./clauses { Clause, CushionCount, Feat }
 import ./events { Event }
+import ./shot { Shot }
 
 pub fn capitalized(text: Str) -> Text {
   initial = text.first_bytes(1)
@@ -8,6 +9,10 @@ pub fn capitalized(text: Str) -> Text {
 }
 
 pub fn teeth_text(count: Int) -> Text { count.with_noun("tooth", "teeth") }
+
+pub fn shot_text(shot: Shot) -> Text {
+  "{shot.degrees().to_fixed(1)}°, {shot.lengths().to_fixed(1)} lengths"
+}
 
 table cushions_text(count: CushionCount) -> Str {
   1 => "a cushion"

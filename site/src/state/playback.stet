@@ -1,7 +1,8 @@
-// Plays this table's shot on the screen. The game has already judged it by then.
+// Plays a shot on the screen. The game has already judged the real one by then.
 import ../rules/game { Evening, Round }
 import ../rules/physics
 import ../rules/samples { layout_for }
+import ../rules/shot { Shot }
 import ./aim
 import ./session
 import ./sound
@@ -20,22 +21,32 @@ live occasion = Occasion {
 // The occasion that the vars below are about.
 var watched: Occasion? = none
 
+// What's on the table. While it's the cue, the balls are on their spots.
+pub type Showing = cue | real | his
+
+pub var showing = Showing.cue
 pub var progress = 1.0
 pub var is_playing = false
+
+// Counts the shots that have been set rolling, so that each begins from its stroke.
+var strokes = 0
 
 // While a shot rolls for the first time, the page keeps its outcome to itself.
 pub var is_in_suspense = false
 
 // After a claim fails, he'll show one of his own shots in which it came true.
-pub var shows_his_shot = false
-
 pub live his_shot = if session.game.round()?.verdict is some(:broken(_)) {
   session.true_samples.first()?.shot
 } else {
   none
 }
 
-live shot = if @shows_his_shot { @his_shot } else { session.game.round()?.shot }
+pub live shot: Shot? = match @showing {
+  :cue => none
+  :real => session.game.round()?.shot
+  :his => @his_shot
+}
+
 pub live replay = @shot.map(taken => physics.play(session.layout, taken))
 pub live events = @replay?.events() else []
 pub live seen = @replay?.count_by(@progress) else 0
@@ -47,19 +58,28 @@ pub fn shows_the_shot_that_was_judged() -> Bool {
   game = session.game
   round = game.round() else return true
   judged = physics.play(layout_for(game.evening, game.table_number), round.shot).events()
-  @shows_his_shot or @events == judged
+  @showing != :real or @events == judged
 }
 
 // That proof lets off his shot, which stands in only once the player has seen their own fail.
-tested claim if @shows_his_shot { @his_shot is not none and not @is_in_suspense }
+tested claim if @showing == :his { @his_shot is not none and not @is_in_suspense }
 
 pub fn shoot() {
   if session.game.stage is not :aiming(_) { return }
   if not session.shoot(aim.shot) { return }
+  show(:real)
+  @is_in_suspense = true
+}
+
+pub fn show_real_shot() { show(:real) }
+pub fn show_his_shot() { show(:his) }
+
+fn show(next: Showing) {
   @watched = @occasion
+  @showing = next
+  @strokes += 1
   @progress = 0.0
   @is_playing = true
-  @is_in_suspense = true
 }
 
 pub fn play_or_pause() {
@@ -77,15 +97,9 @@ pub fn seek_event(index: Int) {
   seek(beat.frame.progress)
 }
 
-pub fn switch_shot() {
-  @shows_his_shot = not @shows_his_shot
-  @progress = 0.0
-  @is_playing = true
-}
-
 task roll {
   run while @is_playing
-  restart on @shows_his_shot
+  restart on @strokes
 
   seconds = 2.4 + 0.8 * (@shot?.lengths() else 0.0)
   var time_left = (1.0 - @progress).pow(1.0 / slowing)
@@ -122,6 +136,6 @@ task clear_away {
   run while @watched != @occasion
 
   @watched = @occasion
-  @shows_his_shot = false
+  @showing = if session.game.stage == :judged { :real } else { :cue }
   finish()
 }

@@ -1,2 +1,6 @@
 .won { color: var(--true); }
 .lost { color: var(--false); }
+
+.other-shots { display: flex; flex-wrap: wrap; gap: 0.5rem; }
+.other-shots:not(:has(button)) { display: none; }
+.other-shots button { flex: auto; }

@@ -8,6 +8,36 @@ import ./reckoning { Goodnight }
 import ./record { Record }
 
 pub view Outcome(round: Round) {
+  // The marks above are for the shot on show, so the verdict stands only under the real one.
+  if playback.showing == :real {
+    <Verdict round={round}/>
+  } else {
+    <p class="hint">"This is his shot, and not the one that was judged."</p>
+  }
+  <Record/>
+  if playback.is_in_suspense { return }
+  <OtherShots/>
+  if session.game.is_over() {
+    <Goodnight/>
+  } else {
+    <FinalButton on.press={session.next_table()}>"Next table"</FinalButton>
+  }
+}
+
+view OtherShots() {
+  <div class="other-shots">
+    if playback.showing != :real {
+      <button class="small" on.click={playback.show_real_shot()}>"Back to your shot"</button>
+    }
+    if playback.showing != :his and playback.his_shot is not none {
+      <button class="small" on.click={playback.show_his_shot()}>
+        "Watch him make it come true"
+      </button>
+    }
+  </div>
+}
+
+view Verdict(round: Round) {
   <p class="offer">
     if playback.is_in_suspense {
       <span>"At stake"</span>
@@ -20,11 +50,4 @@ pub view Outcome(round: Round) {
       <strong class="lost">"No teeth"</strong>
     }
   </p>
-  <Record/>
-  if playback.is_in_suspense { return }
-  if session.game.is_over() {
-    <Goodnight/>
-  } else {
-    <FinalButton on.press={session.next_table()}>"Next table"</FinalButton>
-  }
 }

@@ -43,9 +43,4 @@ view Transport() {
       on.input={playback.seek(value / slider_steps)}
     />
   </div>
-  if playback.his_shot is not none {
-    <button class="small" on.click={playback.switch_shot()}>
-      if playback.shows_his_shot { "Back to your shot" } else { "Watch him make it come true" }
-    </button>
-  }
 }

@@ -2,7 +2,7 @@
   display: grid;
   grid-template-columns: repeat(6, minmax(0, 1fr));
   gap: 0.4rem;
-  margin-top: 0.6rem;
+  margin-top: 0.3rem;
   padding: 0;
   outline: none;
 }

@@ -13,7 +13,7 @@ import ./reckoning { Goodnight }
 pub view Slip() {
   <section class="paper light slip" aria-label="Your claim" tabindex="-1">
     <h2>
-      if playback.shows_his_shot { "On one of his shots…" } else { "On my next shot…" }
+      if playback.showing == :his { "On one of his shots…" } else { "On my next shot…" }
     </h2>
     <ClauseList/>
     match session.game.stage {
