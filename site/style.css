@@ -34,7 +34,7 @@ h1 em { color: var(--gold); }
   background: none;
   display: grid;
   /* The table is as large as it can be while the whole scene fits the window's height. */
-  grid-template-columns: minmax(0, max(36rem, (100dvh - 14rem) * 1.36)) 26rem;
+  grid-template-columns: minmax(0, max(36rem, (100dvh - 17.8rem) * 1.36)) 26rem;
   justify-content: center;
   align-items: start;
   gap: 0.4rem 1.5rem;
@@ -74,7 +74,7 @@ dialog.paper { width: 38rem; max-width: calc(100vw - 1rem); }
   .page > header h1 { width: 100%; text-align: center; }
   .scene, .dealings { display: contents; }
   .page > header, .speech { order: -1; }
-  .slip { margin-top: 0.6rem; }
+  .slip { margin-top: 0.4rem; }
   .shelf { order: 1; }
 }
 
@@ -89,15 +89,17 @@ dialog.paper { width: 38rem; max-width: calc(100vw - 1rem); }
   .page {
     padding: 0.6rem;
     /* The table and its caption are never taller than the window. */
-    grid-template: auto auto 1fr auto / minmax(0, 170svh - 3rem) max(19rem, 42vw);
+    grid-template: auto auto 1fr auto auto auto / minmax(0, 170svh - 3rem) max(19rem, 42vw);
     gap: 0 0.9rem;
   }
 
   .page > header { flex-wrap: wrap; margin-bottom: 0.5rem; }
-  .scene { display: contents; }
-  .on-show { grid-area: 3 / 1 / span 2; position: sticky; top: 0.3rem; }
-  .dealings { grid-area: 2 / 2 / span 2; }
-  .shelf { grid-area: 4 / 2; }
+  .scene, .dealings { display: contents; }
+  .on-show { grid-area: 3 / 1 / span 4; position: sticky; top: 0.3rem; }
+  .speech { grid-area: 2 / 2 / span 2; }
+  .cue-panel { grid-area: 4 / 2; margin-top: 0.6rem; }
+  .slip { grid-area: 5 / 2; margin-top: 0.6rem; }
+  .shelf { grid-area: 6 / 2; }
 }
 
 @media (prefers-reduced-motion: reduce) {

@@ -4,6 +4,7 @@ import ./rules/game { Game }
 import ./state/playback
 import ./state/session
 import ./state/sound
+import ./views/aiming { Aiming }
 import ./views/billiards { Billiards }
 import ./views/caption { Caption }
 import ./views/crocodile { Crocodile }
@@ -45,6 +46,7 @@ view Page() {
     <div class="scene">
       <Crocodile/>
       <div class="on-show"><Billiards/><Caption/></div>
+      <Aiming/>
       <Shelf/>
     </div>
     <div class="dealings"><Speech/><Slip/></div>

@@ -15,15 +15,19 @@ fn direction(tab: BrowserTab) -> F64 {
   tab.texts(css(".direction output"))[0].replace("°", "").to_float() else panic("not a number")
 }
 
-test "there's no aiming before a deal, and no changing the claim after it" {
+test "the aim carries over into the handshake, and there's no changing the claim after it" {
   tab = open_game()
-  expect tab.is_disabled("Shake on it") and tab.count(css(".guide")) == 0
+  expect tab.is_disabled("Shake on it") and tab.count(css(".guide")) == 1
   aim_at(tab, 345.0, 390.0)
+  tab.press("up")
+  tab.click("+1°")
+  aimed = direction(tab)
+  expect aimed.is_near(91.0, 0.5)
   tab.click("Add")
   expect tab.count(css(".clauses button")) == 1
   tab.click("Shake on it")
   expect tab.count(css(".clauses button")) == 0 and tab.count(css(".guide")) == 1
-  expect direction(tab) == 0.0
+  expect direction(tab) == aimed and tab.is_visible("rolls 2.6 table lengths")
 }
 
 test "the cue follows a drag, and stays where it's let go" {

@@ -72,3 +72,18 @@ test "the spectacles and the compass do what their labels say" {
   expect tab.attribute(css(".bearing:first-child"), "transform")
     == "rotate({F64(pots[0].shot.angle) / 10.0})"
 }
+
+test "until the handshake the spectacles and the compass are no help, and S takes no shot" {
+  tab = open_saved(after_winning(3))
+  tab.click("Spectacles: Pay 55 teeth")
+  tab.click("Compass: Pay 30 teeth")
+  say(tab, "red", "is pocketed")
+  tab.type("Power", "50")
+  save = tab.stored(:local, "game")
+  tab.press_in(css("#billiards"), "s")
+  expect tab.stored(:local, "game") == save and not tab.is_visible("Shoot")
+  expect tab.count(css(".foreseen")) == 1 and tab.count(css(".bearing")) == 0
+
+  tab.click("Shake on it")
+  expect tab.count(css(".foreseen")) == 3 and tab.count(css(".bearing")) > 0
+}

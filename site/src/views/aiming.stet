@@ -3,6 +3,7 @@ import widgets/shortcuts { Command }
 import ../rules/shot { least_power, most_power }
 import ../state/aim
 import ../state/playback
+import ../state/session
 import ./final_button { FinalButton }
 
 pub type CueMove = turn(degrees: F64) | power(change: Int) | shoot
@@ -32,15 +33,31 @@ pub fn move_cue(move: CueMove) {
 }
 
 pub view Aiming() {
-  <p class="hint">"Click or drag on the table to aim, or use the arrow keys there."</p>
-  <div class="controls">
+  if session.game.stage == :judged { return }
+  <section id="cue-panel" class="paper light cue-panel" aria-label="The cue">
+    <Direction/>
+    <Power/>
+    if session.game.stage is :aiming(_) {
+      <div class="stroke"><FinalButton on.press={playback.shoot()}>"Shoot"</FinalButton></div>
+    }
+  </section>
+}
+
+view Direction() {
+  <div class="setting">
     <div class="direction" role="group" aria-label="Direction">
-      <button class="small" on.click={aim.turn(-1.0)}>"−1°"</button>
-      <button class="small" on.click={aim.turn(-0.1)}>"−0.1°"</button>
+      <button class="small" on.click={move_cue(:turn(-1.0))}>"−1°"</button>
+      <button class="small" on.click={move_cue(:turn(-0.1))}>"−0.1°"</button>
       <output>"{aim.shot.degrees().to_fixed(1)}°"</output>
-      <button class="small" on.click={aim.turn(0.1)}>"+0.1°"</button>
-      <button class="small" on.click={aim.turn(1.0)}>"+1°"</button>
+      <button class="small" on.click={move_cue(:turn(0.1))}>"+0.1°"</button>
+      <button class="small" on.click={move_cue(:turn(1.0))}>"+1°"</button>
     </div>
+    <small>"Or drag on the table, or use the arrow keys there."</small>
+  </div>
+}
+
+view Power() {
+  <div class="setting">
     <p class="power">
       <b>"Power"</b><span>"rolls {aim.shot.lengths().to_fixed(1)} table lengths"</span>
     </p>
@@ -50,9 +67,8 @@ pub view Aiming() {
       min={least_power}
       max={most_power}
       value={aim.shot.power}
-      on.input={aim.set_power(value)}
+      on.input={move_cue(:power(value - aim.shot.power))}
     />
     <small>"Each cushion takes 15% off the roll that’s left."</small>
   </div>
-  <FinalButton on.press={playback.shoot()}>"Shoot"</FinalButton>
 }

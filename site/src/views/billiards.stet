@@ -15,7 +15,10 @@ import ./trails { EventNumbers, Trails }
 const full_length = table_length + 2.0 * rail
 const full_width = table_width + 2.0 * rail
 
-live is_aiming = session.game.stage is :aiming(_)
+live is_aiming = session.game.stage != :judged
+
+// The spectacles and the compass are no help until the handshake.
+live is_helped = session.game.stage != :bargaining
 
 // The event gives pixels on the screen, and the table may be drawn at any size.
 fn table_point(event: PointerEvent) -> Vector {
@@ -55,8 +58,8 @@ pub view Billiards() {
       <EventNumbers beats={replay.beats[..playback.seen]}/>
     }
     if @is_aiming {
-      if session.game.has(:compass) { <Bearings/> }
-      <Guide events_shown={if session.game.has(:spectacles) { 3 } else { 1 }}/>
+      if @is_helped and session.game.has(:compass) { <Bearings/> }
+      <Guide events_shown={if @is_helped and session.game.has(:spectacles) { 3 } else { 1 }}/>
     }
     <Balls/>
     if @is_aiming { <Cue/> }

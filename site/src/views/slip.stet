@@ -3,7 +3,6 @@ import ../rules/samples { sample_count }
 import ../rules/wording { teeth_text }
 import ../state/playback
 import ../state/session
-import ./aiming { Aiming }
 import ./clause_list { ClauseList }
 import ./composer { Composer }
 import ./final_button { FinalButton }
@@ -18,12 +17,9 @@ pub view Slip() {
     <ClauseList/>
     match session.game.stage {
       :bargaining => if session.game.is_over() { <Goodnight/> } else { <Bargaining/> }
-      :aiming(price) => {
-        <p class="offer">
-          <span>"Agreed, if it all comes true"</span><strong>{teeth_text(price)}</strong>
-        </p>
-        <Aiming/>
-      }
+      :aiming(price) => <p class="offer">
+        <span>"Agreed, if it all comes true"</span><strong>{teeth_text(price)}</strong>
+      </p>
       :judged => if session.game.round() is some(round) { <Outcome round={round}/> }
     }
   </section>
@@ -50,4 +46,5 @@ view Bargaining() {
 fn shake() {
   session.shake()
   Window.focus("billiards")
+  Window.scroll_into_view("cue-panel")
 }
