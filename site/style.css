@@ -43,6 +43,8 @@ h1 em { color: var(--gold); }
 .page > header { grid-column: 1 / -1; display: flex; align-items: center; gap: 0 1rem; }
 .page > header h1 { flex: auto; }
 .tools { display: flex; flex-wrap: wrap; justify-content: center; }
+/* The table stays in sight beside a long slip. */
+.scene { position: sticky; top: 0; }
 .dealings { display: grid; grid-template-columns: minmax(0, 1fr); gap: 0.7rem; }
 
 .paper {
@@ -74,8 +76,9 @@ dialog.paper { width: 38rem; max-width: calc(100vw - 1rem); }
   .page > header h1 { width: 100%; text-align: center; }
   .scene, .dealings { display: contents; }
   .page > header, .speech { order: -1; }
-  .slip { margin-top: 0.4rem; }
-  .shelf { order: 1; }
+  .rehearsal-record, .slip { margin-top: 0.4rem; }
+  .slip { order: 1; }
+  .shelf { order: 2; }
 }
 
 @media (max-width: 52rem) and (orientation: portrait) {
@@ -89,17 +92,18 @@ dialog.paper { width: 38rem; max-width: calc(100vw - 1rem); }
   .page {
     padding: 0.6rem;
     /* The table and its caption are never taller than the window. */
-    grid-template: auto auto 1fr auto auto auto / minmax(0, 170svh - 3rem) max(19rem, 42vw);
+    grid-template: auto auto 1fr repeat(4, auto) / minmax(0, 170svh - 3rem) max(19rem, 42vw);
     gap: 0 0.9rem;
   }
 
   .page > header { flex-wrap: wrap; margin-bottom: 0.5rem; }
   .scene, .dealings { display: contents; }
-  .on-show { grid-area: 3 / 1 / span 4; position: sticky; top: 0.3rem; }
+  .on-show { grid-area: 3 / 1 / span 5; position: sticky; top: 0.3rem; }
   .speech { grid-area: 2 / 2 / span 2; }
   .cue-panel { grid-area: 4 / 2; margin-top: 0.6rem; }
-  .slip { grid-area: 5 / 2; margin-top: 0.6rem; }
-  .shelf { grid-area: 6 / 2; }
+  .rehearsal-record { grid-area: 5 / 2; margin-top: 0.6rem; }
+  .slip { grid-area: 6 / 2; margin-top: 0.6rem; }
+  .shelf { grid-area: 7 / 2; }
 }
 
 @media (prefers-reduced-motion: reduce) {

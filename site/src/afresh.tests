@@ -43,7 +43,7 @@ test "the page asks before losing an evening, and a second Enter keeps it" {
   expect tab.is_visible("Evening 7") and tab.texts(css(".tally strong")) == ["0 teeth"]
 }
 
-test "it asks from the first handshake on, and before that starts at once" {
+test "with no rehearsal, it asks from the first handshake on, and before that starts at once" {
   moves = each(0..=4)
   tab = open_saved(after_moves(moves))
   choose_evening_7(tab, after_moves(moves))
@@ -51,6 +51,17 @@ test "it asks from the first handshake on, and before that starts at once" {
   expect question(tab).is_empty() == (moves < 2)
   expect tab.stored(:local, "game")
     == json.encode(if moves < 2 { Game(7) } else { after_moves(moves) })
+}
+
+test "it asks after a rehearsal, and not after only turning the cue" {
+  tab = open_saved(Game(1))
+  tab.click("+1°")
+  has_rehearsed = each(true, false)
+  if has_rehearsed { tab.click("Rehearse") }
+  choose_evening_7(tab, Game(1))
+  tab.click("Start afresh")
+  expect question(tab).has("Lose evening 1?") == has_rehearsed
+  expect tab.is_visible("Evening 7") != has_rehearsed
 }
 
 test "an evening that's over is replaced at once" {

@@ -11,6 +11,7 @@ import ./views/crocodile { Crocodile }
 import ./views/help { Help }
 import ./views/lost_save { LostSave }
 import ./views/reckoning { Reckoning }
+import ./views/rehearsals { RehearsalRecord }
 import ./views/shelf { Shelf }
 import ./views/slip { Slip }
 import ./views/speech { Speech }
@@ -49,7 +50,7 @@ view Page() {
       <Aiming/>
       <Shelf/>
     </div>
-    <div class="dealings"><Speech/><Slip/></div>
+    <div class="dealings"><Speech/><Slip/><RehearsalRecord/></div>
     <Reckoning/>
     <LostSave/>
     <dialog.ConfirmDialog/>

@@ -6,6 +6,7 @@ import ./rules/clauses { Clause, all_hold }
 import ./rules/dares { dare_for }
 import ./rules/game { Evening, Game }
 import ./rules/samples { samples_for }
+import ./rules/shot { Angle, Shot }
 
 pub fn open_game(browser: Str = "tab") -> BrowserTab {
   tab = open_tab("/", browser: browser)
@@ -59,6 +60,29 @@ pub fn aim_at(tab: BrowserTab, x: F64, y: F64) {
   tab.point_at(css("#billiards"), x, y)
   tab.pointer_down()
   tab.pointer_up()
+}
+
+// Turns the cue by its keys, from wherever it is, to this many tenths of a degree.
+pub fn turn_to(tab: BrowserTab, angle: Int) {
+  shown = tab.texts(css(".direction output"))[0].replace("°", "").replace(".", "")
+  turn = (angle - (shown.to_int() else panic("not a number")) + 1800).floor_mod(3600) - 1800
+  key = if turn < 0 { "left" } else { "right" }
+  tab.focus(css("#billiards"))
+  for _ in 0..turn.abs() / 10 { tab.press(key) }
+  for _ in 0..turn.abs() % 10 { tab.press("shift+{key}") }
+}
+
+pub fn rehearse(tab: BrowserTab, angle: Int) {
+  turn_to(tab, angle)
+  tab.click("Rehearse")
+  wait(8s)
+}
+
+// Evening 1, after rehearsing each of these directions at 2.5 lengths.
+pub fn after_rehearsing(angles: [Angle]) -> Game {
+  var game = Game(1)
+  for angle in angles { game.rehearse(Shot { angle, power: 25 }) }
+  game
 }
 
 pub fn caption(tab: BrowserTab) -> Text { tab.texts(css(".caption"))[0] }

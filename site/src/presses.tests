@@ -24,6 +24,7 @@ test "a double click on any button that makes a move does just what one click do
     ("Say it", fresh),
     ("Remove: red is pocketed", said),
     ("Left boot: Pay 10 teeth", said),
+    ("Rehearse", said),
     ("Shake on it", said),
     ("Shoot", shaken),
     ("Next table", judged),

@@ -1,6 +1,6 @@
 import test_tabs { BrowserTab, css, wait }
 import ./helpers { aim_at, open_game, say, shoot }
-import ./views/aiming { cue_keys }
+import ./views/aiming { CueMove, cue_keys }
 
 with test_tabs
 
@@ -98,11 +98,18 @@ test "Shift+S shoots" {
   expect tab.is_visible("At stake")
 }
 
+fn open_ready_for(move: CueMove, browser: Str) -> BrowserTab {
+  if move != :rehearse { return open_aiming(browser: browser) }
+  tab = open_game(browser: browser)
+  tab.focus(css("#billiards"))
+  tab
+}
+
 test "Shift makes a turn fine, and makes no difference to the cue's other keys" {
   set_time_limit(120s)
   for command in cue_keys.filter(it => it.id is not :turn(_)) {
-    plain = open_aiming(browser: "plain-{command.keys}")
-    shifted = open_aiming(browser: "shifted-{command.keys}")
+    plain = open_ready_for(command.id, "plain-{command.keys}")
+    shifted = open_ready_for(command.id, "shifted-{command.keys}")
     before = plain.screen()
     plain.press(command.keys)
     shifted.key_down("shift")

@@ -1,7 +1,7 @@
 // A tab that's asleep, or that Back returns to, has missed the moves that were made in another.
 import json
 import test_tabs { BrowserTab, css, wait }
-import ./helpers { after_winning, open_saved, shoot }
+import ./helpers { after_rehearsing, after_winning, open_saved, shoot }
 import ./rules/clauses { Clause, Feat }
 import ./rules/game { Game }
 import ./rules/shot { Shot }
@@ -94,6 +94,8 @@ test "no move is made in a game that the player hasn't been shown" {
     ("Add", said, said_later),
     ("Say it", said, said_later),
     ("Remove: red is pocketed", said, said_later),
+    ("Rehearse", Game(1), after_rehearsing([10, 20, 30])),
+    ("Rehearse", said, shaken),
     ("Shake on it", said, said_later),
     ("Shoot", shaken, after_shaking(lost, red_drops)),
     ("Shoot", shaken, lost),
@@ -114,5 +116,18 @@ test "no move is made in a game that the player hasn't been shown" {
     screen = tab.screen()
     tab.reload()
     expect screen == tab.screen()
+  }
+}
+
+test "a rehearsal that's rolling is cleared away when another tab moves on" {
+  tab = open_saved(Game(1))
+  for game in [Game(1), after_rehearsing([750]), after_shaking(after_rehearsing([0]), red_drops)] {
+    catch_up(tab, Game(1))
+    tab.click("Rehearse")
+    wait(1s)
+    catch_up(tab, game)
+    shown = tab.screen()
+    tab.reload()
+    expect shown == tab.screen()
   }
 }

@@ -5,6 +5,8 @@ import ./session
 
 pub var shot = Shot { angle: 0, power: 25 }
 
+pub fn set(chosen: Shot) { @shot = chosen }
+
 pub fn point_at(target: Vector) {
   @shot.angle = nearest_angle((target - session.layout.white).degrees())
 }

@@ -1,5 +1,6 @@
 // Plays a shot on the screen. The game has already judged the real one by then.
-import ../rules/game { Evening, Round }
+import ../rules/chalk { too_near }
+import ../rules/game { Evening, Round, Stage }
 import ../rules/physics
 import ../rules/samples { layout_for }
 import ../rules/shot { Shot }
@@ -10,11 +11,13 @@ import ./sound
 // Progress follows a curve of this power, so the balls start fast and glide to a stop.
 const slowing = 2.4
 
-data Occasion { evening: Evening, table_number: Int, round: Round? }
+data Occasion { evening: Evening, table_number: Int, stage: Stage, rehearsals: List<Shot>, round: Round? }
 
 live occasion = Occasion {
   evening: session.evening,
   table_number: session.table_number,
+  stage: session.game.stage,
+  rehearsals: session.game.rehearsals,
   round: session.game.round(),
 }
 
@@ -22,7 +25,7 @@ live occasion = Occasion {
 var watched: Occasion? = none
 
 // What's on the table. While it's the cue, the balls are on their spots.
-pub type Showing = cue | real | his
+pub type Showing = cue | rehearsal(index: Size) | real | his
 
 pub var showing = Showing.cue
 pub var progress = 1.0
@@ -31,8 +34,19 @@ pub var is_playing = false
 // Counts the shots that have been set rolling, so that each begins from its stroke.
 var strokes = 0
 
-// While a shot rolls for the first time, the page keeps its outcome to itself.
-pub var is_in_suspense = false
+// While a rehearsal or the real shot rolls for the first time, the page gives nothing away early.
+pub var is_first_roll = false
+
+// For the real shot, that includes the verdict and the winnings.
+pub live is_in_suspense = @is_first_roll and @showing == :real
+
+pub live can_aim = session.game.stage != :judged and not @is_first_roll
+
+// A repeat only replays a rehearsal, so it's allowed even when none is left.
+pub live can_rehearse = @can_aim and session.game.stage == :bargaining
+  and (session.game.rehearsals_left() > 0 or session.game.rehearsals.has(aim.shot))
+
+pub live can_shoot = session.game.stage is :aiming(_) and too_near(aim.shot, session.game.rehearsals) is none
 
 // After a claim fails, he'll show one of his own shots in which it came true.
 pub live his_shot = if session.game.round()?.verdict is some(:broken(_)) {
@@ -43,6 +57,7 @@ pub live his_shot = if session.game.round()?.verdict is some(:broken(_)) {
 
 pub live shot: Shot? = match @showing {
   :cue => none
+  :rehearsal(index) => session.game.rehearsals.get(index)
   :real => session.game.round()?.shot
   :his => @his_shot
 }
@@ -62,13 +77,31 @@ pub fn shows_the_shot_that_was_judged() -> Bool {
 }
 
 // That proof lets off his shot, which stands in only once the player has seen their own fail.
-tested claim if @showing == :his { @his_shot is not none and not @is_in_suspense }
+tested claim if @showing == :his { @his_shot is not none and not @is_first_roll }
+
+// Puts the balls back on their spots.
+pub fn line_up() {
+  @showing = :cue
+  finish()
+}
+
+pub fn rehearse() {
+  if not @can_rehearse { return }
+  if session.game.rehearsals.find(aim.shot) is some(index) { return show_rehearsal(index) }
+  if not session.rehearse(aim.shot) { return }
+  show(:rehearsal(session.game.rehearsals.size - 1))
+  @is_first_roll = true
+}
+
+pub fn show_rehearsal(index: Size) {
+  aim.set(session.game.rehearsals[index])
+  show(:rehearsal(index))
+}
 
 pub fn shoot() {
-  if session.game.stage is not :aiming(_) { return }
-  if not session.shoot(aim.shot) { return }
+  if not @can_shoot or not session.shoot(aim.shot) { return }
   show(:real)
-  @is_in_suspense = true
+  @is_first_roll = true
 }
 
 pub fn show_real_shot() { show(:real) }
@@ -128,7 +161,7 @@ fn advance_to(moment: F64) {
 fn finish() {
   @progress = 1.0
   @is_playing = false
-  @is_in_suspense = false
+  @is_first_roll = false
 }
 
 // This follows the game and not a button, since another tab may move on, by any number of moves.

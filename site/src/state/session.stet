@@ -82,6 +82,7 @@ pub fn accept_lost_save() {
 
 pub fn add_clause(clause: Clause) { make(it => it.add_clause(clause)) }
 pub fn remove_clause(clause: Clause) { make(it => it.remove_clause(clause)) }
+pub fn rehearse(shot: Shot) -> Bool { make(it => it.rehearse(shot)) }
 pub fn shake() { make(it => it.shake()) }
 pub fn shoot(shot: Shot) -> Bool { make(it => it.shoot(shot)) }
 pub fn next_table() { make(it => it.next_table()) }

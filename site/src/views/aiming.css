@@ -3,13 +3,15 @@
   flex-wrap: wrap;
   align-items: center;
   gap: 0.4rem 1rem;
+  min-width: 0;
   padding: 0.55rem 0.8rem;
+  border: none;
   border-radius: 6px;
 }
 
 .setting { flex: 2 1 14.5rem; display: grid; grid-template-columns: minmax(0, 1fr); }
 .setting small { font-size: 0.75rem; }
-.stroke { flex: 1 1 8rem; display: grid; }
+.stroke { flex: 1 1 8rem; display: grid; text-align: center; }
 
 .direction, .power { display: flex; align-items: center; justify-content: space-between; gap: 0.25rem; }
 .direction { margin-bottom: 0.3rem; }

@@ -1,12 +1,14 @@
 // The buttons and keys that line up a shot and take it.
 import widgets/shortcuts { Command }
 import ../rules/shot { least_power, most_power }
+import ../rules/vector { Vector }
 import ../state/aim
 import ../state/playback
 import ../state/session
 import ./final_button { FinalButton }
+import ./rehearsals { RehearsalList }
 
-pub type CueMove = turn(degrees: F64) | power(change: Int) | shoot
+pub type CueMove = turn(degrees: F64) | power(change: Int) | rehearse | shoot
 
 pub const cue_keys: List<Command<CueMove>> = [
   Command { id: :turn(-1.0), label: "Turn left", keys: "left" },
@@ -15,6 +17,7 @@ pub const cue_keys: List<Command<CueMove>> = [
   Command { id: :turn(0.1), label: "A hair right", keys: "shift+right" },
   Command { id: :power(1), label: "Harder", keys: "up" },
   Command { id: :power(-1), label: "Softer", keys: "down" },
+  Command { id: :rehearse, label: "Rehearse", keys: "r" },
   Command { id: :shoot, label: "Shoot", keys: "s" },
 ]
 
@@ -24,23 +27,50 @@ const shifted_keys: List<Command<CueMove>> =
 
 pub const heard_keys: List<Command<CueMove>> = cue_keys + shifted_keys
 
+// Any change of aim clears away the shot that's on show.
 pub fn move_cue(move: CueMove) {
+  if not playback.can_aim { return }
+  if move is :turn(_) | :power(_) { playback.line_up() }
   match move {
     :turn(degrees) => aim.turn(degrees)
     :power(change) => aim.set_power(aim.shot.power + change)
+    :rehearse => playback.rehearse()
     :shoot => playback.shoot()
   }
 }
 
+pub fn point_cue(target: Vector) {
+  if not playback.can_aim { return }
+  playback.line_up()
+  aim.point_at(target)
+}
+
 pub view Aiming() {
   if session.game.stage == :judged { return }
-  <section id="cue-panel" class="paper light cue-panel" aria-label="The cue">
+  <fieldset id="cue-panel" class="paper light cue-panel" aria-label="The cue" disabled={not playback.can_aim}>
     <Direction/>
     <Power/>
-    if session.game.stage is :aiming(_) {
-      <div class="stroke"><FinalButton on.press={playback.shoot()}>"Shoot"</FinalButton></div>
-    }
-  </section>
+    <div class="stroke">
+      if session.game.stage == :bargaining { <Rehearse/> } else { <Shoot/> }
+    </div>
+    <RehearsalList/>
+  </fieldset>
+}
+
+view Rehearse() {
+  fn rehearse() {
+    playback.rehearse()
+
+    // The button is disabled while the balls roll, and would lose the focus.
+    Window.focus("billiards")
+  }
+
+  <FinalButton disabled={not playback.can_rehearse} on.press={rehearse()}>"Rehearse"</FinalButton>
+  <small class="left">"{session.game.rehearsals_left().with_noun("rehearsal", "rehearsals")} left"</small>
+}
+
+view Shoot() {
+  <FinalButton disabled={not playback.can_shoot} on.press={playback.shoot()}>"Shoot"</FinalButton>
 }
 
 view Direction() {

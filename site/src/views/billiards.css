@@ -11,3 +11,4 @@ svg {
 .aiming:focus-visible { outline: 2px solid var(--gold); }
 
 .trails { stroke-width: 2.5; opacity: 0.55; }
+.wiped { visibility: hidden; }

@@ -2,10 +2,9 @@
 import widgets/shortcuts
 import ../rules/layout { table_length, table_width }
 import ../rules/vector { Vector }
-import ../state/aim
 import ../state/playback
 import ../state/session
-import ./aiming { heard_keys, move_cue }
+import ./aiming { heard_keys, move_cue, point_cue }
 import ./balls { Balls }
 import ./cue { Bearings, Cue, Guide }
 import ./furniture { Furniture, rail }
@@ -16,6 +15,7 @@ const full_length = table_length + 2.0 * rail
 const full_width = table_width + 2.0 * rail
 
 live is_aiming = session.game.stage != :judged
+live is_lining_up = playback.showing == :cue
 
 // The spectacles and the compass are no help until the handshake.
 live is_helped = session.game.stage != :bargaining
@@ -33,7 +33,7 @@ pub view Billiards() {
   fn grab(event: PointerEvent) {
     if not @is_aiming or event.button != 0 { return }
     @held_pointer = event.id
-    aim.point_at(table_point(event))
+    point_cue(table_point(event))
   }
 
   <svg
@@ -44,7 +44,7 @@ pub view Billiards() {
     aria-label="The billiard table"
     tabindex={if @is_aiming { 0 } else { -1 }}
     on.pointerdown={grab(event)}
-    on.pointermove={if @held_pointer == event.id { aim.point_at(table_point(event)) }}
+    on.pointermove={if @held_pointer == event.id { point_cue(table_point(event)) }}
     on.pointerup={@held_pointer = none}
     on.pointercancel={@held_pointer = none}
     on.keydown={
@@ -52,16 +52,19 @@ pub view Billiards() {
     }
   >
     <Furniture/>
-    if session.game.stage == :bargaining { <SampleTrails/> }
+    if session.game.stage == :bargaining {
+      // They're hidden and not removed, so that they needn't be drawn again after a rehearsal.
+      <g class.wiped={not @is_lining_up}><SampleTrails/></g>
+    }
     if playback.replay is some(replay) {
       <g class="trails"><Trails replay={replay} progress={playback.progress}/></g>
       <EventNumbers beats={replay.beats[..playback.seen]}/>
     }
-    if @is_aiming {
+    if @is_lining_up {
       if @is_helped and session.game.has(:compass) { <Bearings/> }
       <Guide events_shown={if @is_helped and session.game.has(:spectacles) { 3 } else { 1 }}/>
     }
     <Balls/>
-    if @is_aiming { <Cue/> }
+    if @is_lining_up { <Cue/> }
   </svg>
 }

@@ -4,6 +4,7 @@ import ../state/playback
 
 live title: Text = match playback.showing {
   :cue => "Lining up"
+  :rehearsal(index) => "Rehearsal {index + 1}"
   :real => "Your real shot"
   :his => "His shot"
 }

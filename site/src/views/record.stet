@@ -1,4 +1,4 @@
-// The ordered list of events that the claim was judged against, and the controls of the replay.
+// The ordered list of the events of the shot on show, and the controls of its replay.
 import icons { Icon }
 import ../rules/wording { event_text }
 import ../state/playback
@@ -10,11 +10,11 @@ pub view Record() {
   <div class="controls">
     <ol class="events" aria-label="What happened" follow={playback.events.size}>
       for i, event in playback.events key i {
-        if playback.is_in_suspense and i >= playback.seen { continue }
+        if playback.is_first_roll and i >= playback.seen { continue }
         <li class.to-come={i >= playback.seen}>
           <button
             class="plain"
-            disabled={playback.is_in_suspense}
+            disabled={playback.is_first_roll}
             on.click={playback.seek_event(i)}
           >
             <span class="position">{i + 1}</span>
@@ -24,7 +24,7 @@ pub view Record() {
         </li>
       }
     </ol>
-    if not playback.is_in_suspense { <Transport/> }
+    if not playback.is_first_roll { <Transport/> }
   </div>
 }
 

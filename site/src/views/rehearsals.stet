@@ -1,0 +1,41 @@
+// This table's rehearsals, and the record of the one on show.
+import ../rules/wording { shot_text }
+import ../state/playback
+import ../state/session
+import ./record { Record }
+
+pub view RehearsalList() {
+  if session.game.rehearsals.is_empty() { return }
+  <ol class="rehearsals" aria-label="Your rehearsals">
+    for index, shot in session.game.rehearsals key index {
+      <li>
+        <button
+          class="small"
+          aria-label="Replay rehearsal {index + 1}: {shot_text(shot)}"
+          aria-pressed={playback.showing == :rehearsal(index)}
+          on.click={playback.show_rehearsal(index)}
+        >
+          <b>{index + 1}</b>" {shot_text(shot)}"
+        </button>
+      </li>
+    }
+  </ol>
+}
+
+fn go_on_aiming() {
+  playback.line_up()
+  Window.focus("billiards")
+}
+
+pub view RehearsalRecord() {
+  :rehearsal(index) = playback.showing else return
+  <section class="paper light rehearsal-record" aria-labelledby="rehearsal-heading">
+    <header>
+      <h2 id="rehearsal-heading">"In rehearsal {index + 1}…"</h2>
+      <button class="small" disabled={playback.is_first_roll} on.click={go_on_aiming()}>
+        "Back to aiming"
+      </button>
+    </header>
+    <Record/>
+  </section>
+}
