@@ -5,6 +5,7 @@ import ./helpers {
   shoot, turn_to,
 }
 import ./rules/belongings { Belonging }
+import ./rules/samples { samples_for }
 
 with test_tabs
 
@@ -26,6 +27,71 @@ test "a rehearsal rolls with its own events, pays nothing, and changes no offer"
 
   say(tab, "red", "touches blue")
   expect tab.texts(css(".offer > *")) == ["True in 32 of his 400 shots", "19 teeth"]
+}
+
+// The marks of the clauses that this selects, as a screen reader says them.
+fn marks(tab: BrowserTab, clause: Str) -> List<Text> {
+  count = tab.count(css("{clause} .rehearsal-mark"))
+  List.filled_by(count, at => tab.name_of(css("{clause} .rehearsal-mark:nth-of-type({at + 1})")))
+}
+
+test "each clause and the draft show how every rehearsal went, as the claim changes" {
+  tab = open_saved(after_rehearsing([378, 382]))
+  say(tab, "red", "touches blue")
+  expect marks(tab, ".clauses") == ["Held in rehearsal 1", "Held in rehearsal 2"]
+  tab.click("Ball: blue")
+  tab.type("What it does", "hits a cushion")
+  expect marks(tab, ".draft") == ["Failed in rehearsal 1", "Held in rehearsal 2"]
+
+  tab.click("never happens")
+  tab.click("Add")
+  tab.click("Remove: red touches blue")
+  expect marks(tab, ".clauses") == ["Held in rehearsal 1", "Failed in rehearsal 2"]
+
+  // They stand through the handshake and a replay, and go at the real shot.
+  tab.click("Shake on it")
+  tab.click("Replay rehearsal 2: 38.2°, 2.5 lengths")
+  expect marks(tab, ".clauses") == ["Held in rehearsal 1", "Failed in rehearsal 2"]
+  expect tab.count(css(".mark")) == 0
+  tab.click("+1°")
+  tab.click("Shoot")
+  expect marks(tab, ".clauses").is_empty()
+}
+
+test "a rehearsal's marks wait for its first roll to settle them" {
+  tab = open_saved(after_rehearsing([750]))
+  say(tab, "white", "hits a cushion")
+  say(tab, "green", "is pocketed", timing: "never happens")
+  tab.click("Ball: blue")
+  tab.type("What it does", "moves")
+  tab.click("Rehearse")
+
+  // White hits a cushion and then blue, and green stays where it is.
+  rows = [".clauses li:first-child", ".clauses li:last-child", ".draft"]
+  for (pause, expected) in [
+    (0s, ["Not settled yet", "Not settled yet", "Not settled yet"]),
+    (1s, ["Held", "Not settled yet", "Not settled yet"]),
+    (2s, ["Held", "Not settled yet", "Failed"]),
+    (3s, ["Held", "Held", "Failed"]),
+  ] {
+    wait(pause)
+    for at, row in rows { expect marks(tab, row)[1] == "{expected[at]} in rehearsal 2" }
+    expect marks(tab, rows[0])[0] == "Failed in rehearsal 1"
+  }
+}
+
+test "a rehearsal at a later table is marked by what it does on that table" {
+  var game = after_winning(1, evening: 52)
+  samples = samples_for(52, 2)
+  for drops in [true, false, true] {
+    fresh = samples.filter(it => not game.rehearsals.has(it.shot))
+    game.rehearse(fresh.filter(it => it.events.has(:pocketing(:red)) == drops)[0].shot)
+  }
+
+  tab = open_saved(game)
+  tab.type("What it does", "is pocketed")
+  expect marks(tab, ".draft")
+    == ["Held in rehearsal 1", "Failed in rehearsal 2", "Held in rehearsal 3"]
 }
 
 test "going on aiming puts the balls back on their spots, and his trails on the cloth" {

@@ -1,5 +1,7 @@
 // Plays a shot on the screen. The game has already judged the real one by then.
 import ../rules/chalk { too_near }
+import ../rules/clauses { Clause }
+import ../rules/evidence { settled }
 import ../rules/game { Evening, Round, Stage }
 import ../rules/physics
 import ../rules/samples { layout_for }
@@ -78,6 +80,14 @@ pub fn shows_the_shot_that_was_judged() -> Bool {
 
 // That proof lets off his shot, which stands in only once the player has seen their own fail.
 tested claim if @showing == :his { @his_shot is not none and not @is_first_roll }
+
+live rehearsed = session.game.rehearsals.map(tried => physics.play(session.layout, tried).events())
+
+// Whether the clause held in a rehearsal. In its first roll, only what has been shown counts.
+pub fn rehearsal_mark(clause: Clause, index: Size) -> Bool? {
+  if @is_first_roll and @showing == :rehearsal(index) { return settled(clause, @events[..@seen]) }
+  clause.holds(try @rehearsed.get(index))
+}
 
 // Puts the balls back on their spots.
 pub fn line_up() {

@@ -1,11 +1,15 @@
-// The clauses of the claim. They can be removed while bargaining, and are marked as the shot rolls.
+// The clauses of the claim. They can be removed while bargaining. Until the real shot they show
+// how each rehearsal went, and from then on they are marked as the shot on show rolls.
 import icons { Icon }
 import ../rules/clauses { Clause }
 import ../rules/evidence { explain, explain_so_far, settled }
 import ../rules/wording { clause_text }
 import ../state/playback
 import ../state/session
+import ./rehearsal_marks { RehearsalMarks }
 import ./sentence { Sentence }
+
+live is_judging = session.game.stage == :judged and playback.replay is not none
 
 pub view ClauseList() {
   <ol class="clauses">
@@ -14,7 +18,7 @@ pub view ClauseList() {
 }
 
 fn mark_for(clause: Clause) -> Bool? {
-  if playback.replay is none { return none }
+  if not @is_judging { return none }
   if playback.progress == 1.0 {
     clause.holds(playback.events)
   } else {
@@ -36,9 +40,10 @@ view ClauseRow(clause: Clause) {
   <li class.held={@mark == true} class.failed={@mark == false}>
     <p>
       <Sentence text={clause_text(clause)}/>
-      if playback.replay is not none {
+      if @is_judging {
         <small>{explanation_for(clause)}</small>
       }
+      if session.game.stage != :judged { <RehearsalMarks clause={clause}/> }
     </p>
     if @mark is some(holds) {
       <span class="mark" role="img" aria-label={if holds { "True" } else { "False" }}>

@@ -5,6 +5,7 @@ import ../rules/events { Ball }
 import ../rules/offers { offer }
 import ../rules/wording { clause_text, deed_text, teeth_text }
 import ../state/session
+import ./rehearsal_marks { RehearsalMarks }
 import ./sentence { Sentence }
 
 table Timing    | label: Str {
@@ -55,6 +56,7 @@ view Draft() {
         }
         if @timing == :precedes { " The second thing needn’t happen at all." }
       </small>
+      <RehearsalMarks clause={@draft}/>
     </p>
     <button disabled={@is_said} on.click={session.add_clause(@draft)}>
       <Icon name={icons.plus}/>"Add"
