@@ -16,19 +16,25 @@ const greetings: List<Text> = [
   "The night is getting on, and I haven’t had supper. Your claim?",
 ]
 
+const chalk_rule = "I watch rehearsals, and I won’t pay for a copy. "
+  + "Your real shot must be at least 0.2° from each chalk line."
+
 const laments: List<Text> = ["These tears are real.", "They’ll grow back.", "I was using those."]
 
 pub fn remark(game: Game, times_true: Size) -> Text {
   if game.round() is some(round) { return ruling(round, game.table_number) }
   if game.stage is :aiming(_) {
-    return "Done. I’ve wiped my trails off the cloth. You have one shot, so make it an honest one."
+    wiped = if game.rehearsals.is_empty() { "off the cloth" } else { "away, but the chalk stays" }
+    return "Done. I’ve wiped my trails {wiped}. You have one shot, so make it an honest one."
   }
 
   if game.is_over() { return farewell(game) }
   if not game.clauses.is_empty() {
-    return if game.seen_at() is some(earlier) { refusal(earlier) } else { appraisal(times_true) }
+    opinion = if game.seen_at() is some(earlier) { refusal(earlier) } else { appraisal(times_true) }
+    return if game.rehearsals.size == 1 { "{opinion} {chalk_rule}" } else { opinion }
   }
 
+  if not game.rehearsals.is_empty() { return chalk_rule }
   if game.table_number == 1 { return welcome }
   if game.is_last_table() {
     return "The last table. If you’ve been saving a bold claim, now is its moment."

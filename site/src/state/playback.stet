@@ -48,7 +48,9 @@ pub live can_aim = session.game.stage != :judged and not @is_first_roll
 pub live can_rehearse = @can_aim and session.game.stage == :bargaining
   and (session.game.rehearsals_left() > 0 or session.game.rehearsals.has(aim.shot))
 
-pub live can_shoot = session.game.stage is :aiming(_) and too_near(aim.shot, session.game.rehearsals) is none
+// The earliest rehearsal that the cue is too near for the real shot.
+pub live barred_by = too_near(aim.shot, session.game.rehearsals)
+pub live can_shoot = session.game.stage is :aiming(_) and @barred_by is none
 
 // After a claim fails, he'll show one of his own shots in which it came true.
 pub live his_shot = if session.game.round()?.verdict is some(:broken(_)) {

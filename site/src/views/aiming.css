@@ -11,7 +11,7 @@
 
 .setting { flex: 2 1 14.5rem; display: grid; grid-template-columns: minmax(0, 1fr); }
 .setting small { font-size: 0.75rem; }
-.stroke { flex: 1 1 8rem; display: grid; text-align: center; }
+.stroke { flex: 1 1 9rem; display: grid; text-align: center; }
 
 .direction, .power { display: flex; align-items: center; justify-content: space-between; gap: 0.25rem; }
 .direction { margin-bottom: 0.3rem; }
@@ -19,3 +19,6 @@
 .power { line-height: 1.1; }
 output { flex: 1 0 3.5rem; font-size: 1.2rem; font-weight: bold; text-align: center; }
 input { width: 100%; margin: 0; }
+
+/* This line keeps its room, so that nothing moves as the cue crosses his chalk. */
+.stroke .barred { min-height: 1lh; color: var(--false); font-weight: bold; white-space: nowrap; }

@@ -71,6 +71,9 @@ view Rehearse() {
 
 view Shoot() {
   <FinalButton disabled={not playback.can_shoot} on.press={playback.shoot()}>"Shoot"</FinalButton>
+  <small class="barred" role="status">
+    if playback.barred_by is some(index) { "Too near rehearsal {index + 1}" }
+  </small>
 }
 
 view Direction() {

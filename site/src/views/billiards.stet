@@ -6,6 +6,7 @@ import ../state/playback
 import ../state/session
 import ./aiming { heard_keys, move_cue, point_cue }
 import ./balls { Balls }
+import ./chalk_lines { ChalkLines }
 import ./cue { Bearings, Cue, Guide }
 import ./furniture { Furniture, rail }
 import ./sample_trails { SampleTrails }
@@ -56,6 +57,7 @@ pub view Billiards() {
       // They're hidden and not removed, so that they needn't be drawn again after a rehearsal.
       <g class.wiped={not @is_lining_up}><SampleTrails/></g>
     }
+    if session.game.stage != :judged { <g><ChalkLines/></g> }
     if playback.replay is some(replay) {
       <g class="trails"><Trails replay={replay} progress={playback.progress}/></g>
       <EventNumbers beats={replay.beats[..playback.seen]}/>

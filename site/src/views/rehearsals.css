@@ -10,6 +10,7 @@
 .rehearsals button { width: 100%; justify-content: start; }
 .rehearsals button[aria-pressed="true"] { background: var(--ink); color: var(--cream); }
 .rehearsals b { padding-right: 0.5rem; border-right: 1px solid; line-height: 1; }
+small.reminder { flex: 1 1 100%; margin-block: -0.2rem; font-size: 0.8rem; }
 
 .rehearsal-record { display: grid; grid-template-columns: minmax(0, 1fr); gap: 0.5rem; padding: 0.6rem 1rem 0.8rem; border-radius: 6px; }
 

@@ -20,6 +20,9 @@ pub view RehearsalList() {
       </li>
     }
   </ol>
+
+  // On a phone, what he says of this may have scrolled away.
+  <small class="reminder">"He chalks each direction. The real shot must be at least 0.2° from them all."</small>
 }
 
 fn go_on_aiming() {
