@@ -64,7 +64,7 @@ test "however a replay was left, a tab that catches up shows what a reload would
     after_shooting(Game(2), red_drops),
   ]
 
-  last_press = each("Watch him make it come true", "Replay", "1 White hits a cushion")
+  last_press = each("Watch him make it come true", "Replay", "1 White hits a cushion", "Practice")
   tab = open_saved(lost)
   for game in later_games {
     catch_up(tab, lost)

@@ -27,7 +27,7 @@ live occasion = Occasion {
 var watched: Occasion? = none
 
 // What's on the table. While it's the cue, the balls are on their spots.
-pub type Showing = cue | rehearsal(index: Size) | real | his
+pub type Showing = cue | rehearsal(index: Size) | real | his | practice(Shot)
 
 pub var showing = Showing.cue
 pub var progress = 1.0
@@ -42,7 +42,10 @@ pub var is_first_roll = false
 // For the real shot, that includes the verdict and the winnings.
 pub live is_in_suspense = @is_first_roll and @showing == :real
 
-pub live can_aim = session.game.stage != :judged and not @is_first_roll
+// After the real shot the cue is put away, until the player asks to practice.
+pub live is_practicing = session.game.stage == :judged and @showing is :cue | :practice(_)
+pub live has_cue = session.game.stage != :judged or @is_practicing
+pub live can_aim = @has_cue and not @is_first_roll
 
 // A repeat only replays a rehearsal, so it's allowed even when none is left.
 pub live can_rehearse = @can_aim and session.game.stage == :bargaining
@@ -64,6 +67,7 @@ pub live shot: Shot? = match @showing {
   :rehearsal(index) => session.game.rehearsals.get(index)
   :real => session.game.round()?.shot
   :his => @his_shot
+  :practice(tried) => tried
 }
 
 pub live replay = @shot.map(taken => physics.play(session.layout, taken))
@@ -114,6 +118,10 @@ pub fn shoot() {
   if not @can_shoot or not session.shoot(aim.shot) { return }
   show(:real)
   @is_first_roll = true
+}
+
+pub fn practice() {
+  if @is_practicing { show(:practice(aim.shot)) }
 }
 
 pub fn show_real_shot() { show(:real) }

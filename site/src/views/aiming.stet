@@ -35,7 +35,7 @@ pub fn move_cue(move: CueMove) {
     :turn(degrees) => aim.turn(degrees)
     :power(change) => aim.set_power(aim.shot.power + change)
     :rehearse => playback.rehearse()
-    :shoot => playback.shoot()
+    :shoot => if playback.is_practicing { playback.practice() } else { playback.shoot() }
   }
 }
 
@@ -45,15 +45,25 @@ pub fn point_cue(target: Vector) {
   aim.point_at(target)
 }
 
+// On a phone, the cue's controls may have scrolled away behind the table.
+pub fn focus_cue() {
+  Window.focus("billiards")
+  Window.scroll_into_view("cue-panel")
+}
+
 pub view Aiming() {
-  if session.game.stage == :judged { return }
+  if not playback.has_cue { return }
   <fieldset id="cue-panel" class="paper light cue-panel" aria-label="The cue" disabled={not playback.can_aim}>
     <Direction/>
     <Power/>
     <div class="stroke">
-      if session.game.stage == :bargaining { <Rehearse/> } else { <Shoot/> }
+      match session.game.stage {
+        :bargaining => <Rehearse/>
+        :aiming(_) => <Shoot/>
+        :judged => <FinalButton on.press={playback.practice()}>"Practice shot"</FinalButton>
+      }
     </div>
-    <RehearsalList/>
+    if not playback.is_practicing { <RehearsalList/> }
   </fieldset>
 }
 

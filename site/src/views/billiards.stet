@@ -15,7 +15,6 @@ import ./trails { EventNumbers, Trails }
 const full_length = table_length + 2.0 * rail
 const full_width = table_width + 2.0 * rail
 
-live is_aiming = session.game.stage != :judged
 live is_lining_up = playback.showing == :cue
 
 // The spectacles and the compass are no help until the handshake.
@@ -32,24 +31,24 @@ pub view Billiards() {
   var listener = shortcuts.Listener()
 
   fn grab(event: PointerEvent) {
-    if not @is_aiming or event.button != 0 { return }
+    if not playback.has_cue or event.button != 0 { return }
     @held_pointer = event.id
     point_cue(table_point(event))
   }
 
   <svg
     id="billiards"
-    class.aiming={@is_aiming}
+    class.aiming={playback.has_cue}
     viewBox="{-rail} {-rail} {full_length} {full_width}"
-    role={if @is_aiming { "application" } else { "img" }}
+    role={if playback.has_cue { "application" } else { "img" }}
     aria-label="The billiard table"
-    tabindex={if @is_aiming { 0 } else { -1 }}
+    tabindex={if playback.has_cue { 0 } else { -1 }}
     on.pointerdown={grab(event)}
     on.pointermove={if @held_pointer == event.id { point_cue(table_point(event)) }}
     on.pointerup={@held_pointer = none}
     on.pointercancel={@held_pointer = none}
     on.keydown={
-      if @is_aiming and @listener.press(event, heard_keys) is some(move) { move_cue(move) }
+      if playback.has_cue and @listener.press(event, heard_keys) is some(move) { move_cue(move) }
     }
   >
     <Furniture/>

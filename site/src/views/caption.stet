@@ -3,10 +3,11 @@ import ../rules/wording { shot_text }
 import ../state/playback
 
 live title: Text = match playback.showing {
-  :cue => "Lining up"
+  :cue => if playback.is_practicing { "Lining up a practice shot" } else { "Lining up" }
   :rehearsal(index) => "Rehearsal {index + 1}"
   :real => "Your real shot"
   :his => "His shot"
+  :practice(_) => "Practice shot"
 }
 
 pub view Caption() {

@@ -2,5 +2,4 @@
 .lost { color: var(--false); }
 
 .other-shots { display: flex; flex-wrap: wrap; gap: 0.5rem; }
-.other-shots:not(:has(button)) { display: none; }
 .other-shots button { flex: auto; }

@@ -3,6 +3,7 @@ import ../rules/game { Round }
 import ../rules/wording { teeth_text }
 import ../state/playback
 import ../state/session
+import ./aiming { focus_cue }
 import ./final_button { FinalButton }
 import ./reckoning { Goodnight }
 import ./record { Record }
@@ -11,10 +12,12 @@ pub view Outcome(round: Round) {
   // The marks above are for the shot on show, so the verdict stands only under the real one.
   if playback.showing == :real {
     <Verdict round={round}/>
+  } else if playback.is_practicing {
+    <p class="hint">"Practice changes nothing, and isn’t saved."</p>
   } else {
     <p class="hint">"This is his shot, and not the one that was judged."</p>
   }
-  <Record/>
+  if playback.replay is not none { <Record/> }
   if playback.is_in_suspense { return }
   <OtherShots/>
   if session.game.is_over() {
@@ -22,6 +25,11 @@ pub view Outcome(round: Round) {
   } else {
     <FinalButton on.press={session.next_table()}>"Next table"</FinalButton>
   }
+}
+
+fn begin_practice() {
+  playback.line_up()
+  focus_cue()
 }
 
 view OtherShots() {
@@ -33,6 +41,9 @@ view OtherShots() {
       <button class="small" on.click={playback.show_his_shot()}>
         "Watch him make it come true"
       </button>
+    }
+    if not playback.is_practicing {
+      <button class="small" on.click={begin_practice()}>"Practice"</button>
     }
   </div>
 }

@@ -3,6 +3,7 @@ import ../rules/samples { sample_count }
 import ../rules/wording { teeth_text }
 import ../state/playback
 import ../state/session
+import ./aiming { focus_cue }
 import ./clause_list { ClauseList }
 import ./composer { Composer }
 import ./final_button { FinalButton }
@@ -12,7 +13,13 @@ import ./reckoning { Goodnight }
 pub view Slip() {
   <section class="paper light slip" aria-label="Your claim" tabindex="-1">
     <h2>
-      if playback.showing == :his { "On one of his shots…" } else { "On my next shot…" }
+      if playback.is_practicing {
+        "In practice…"
+      } else if playback.showing == :his {
+        "On one of his shots…"
+      } else {
+        "On my next shot…"
+      }
     </h2>
     <ClauseList/>
     match session.game.stage {
@@ -45,6 +52,5 @@ view Bargaining() {
 
 fn shake() {
   session.shake()
-  Window.focus("billiards")
-  Window.scroll_into_view("cue-panel")
+  focus_cue()
 }

@@ -22,6 +22,8 @@ pub view Speech() {
     <p class="remark" role="status">
       if playback.is_in_suspense {
         "Hush. I’m counting…"
+      } else if playback.is_practicing {
+        "Practice all you like. My verdict stands, and I’m not paying for these."
       } else if playback.showing == :his {
         "Now here is one of mine. Watch closely, and see how it’s done."
       } else {
