@@ -82,9 +82,10 @@ dialog.paper { width: 38rem; max-width: calc(100vw - 1rem); }
 }
 
 @media (max-width: 52rem) and (orientation: portrait) {
-  :root { scroll-padding-top: calc(56vw + 1.7rem); }
+  :root { --stuck: calc(56vw + 1.7rem); scroll-padding-top: var(--stuck); }
   .on-show { position: sticky; top: 0; z-index: 1; background: var(--night); }
-  #billiards { box-shadow: none; }
+  /* That padding keeps other things from behind the table, and isn't for the table itself. */
+  .on-show, #billiards { scroll-margin-top: calc(-1 * var(--stuck)); box-shadow: none; }
 }
 
 /* A phone that's held sideways has the table on the left, where it stays while the rest scrolls. */
@@ -92,7 +93,7 @@ dialog.paper { width: 38rem; max-width: calc(100vw - 1rem); }
   .page {
     padding: 0.6rem;
     /* The table and its caption are never taller than the window. */
-    grid-template: auto auto 1fr repeat(4, auto) / minmax(0, 170svh - 3rem) max(19rem, 42vw);
+    grid-template: auto auto 1fr repeat(4, auto) / minmax(0, calc(170svh - 3rem)) max(19rem, 42vw);
     gap: 0 0.9rem;
   }
 

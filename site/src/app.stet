@@ -46,7 +46,7 @@ view Page() {
     </header>
     <div class="scene">
       <Crocodile/>
-      <div class="on-show"><Billiards/><Caption/></div>
+      <div id="on-show" class="on-show"><Billiards/><Caption/></div>
       <Aiming/>
       <Shelf/>
     </div>

@@ -1,5 +1,5 @@
 import test_tabs { BrowserTab, css, open_blank_tab, wait }
-import ./helpers { shake_on_mixed_claim }
+import ./helpers { say, shake_on_mixed_claim }
 
 with test_tabs
 
@@ -19,6 +19,7 @@ fn is_in_sight(tab: BrowserTab, target: Str, window_height: Int) -> Bool {
 
 test "on a phone that's held sideways, the whole table shows for the aim and the shot" {
   tab = open_phone(740, 360)
+  expect tab.bounding_box(css("#billiards")).width > 370.0
   tab.tap("Add")
   tab.tap("Shake on it")
   expect is_in_sight(tab, css("#billiards"), 360)
@@ -42,4 +43,44 @@ test "on any phone, either way up, the table and each control that moves it are 
     expect not tab.overflows_horizontally(css("html, .slip, .controls"))
     if control == "Shoot" { wait(6s) }
   }
+}
+
+test "on any phone, the table is in view while a rehearsal, practice or anyone's replay rolls" {
+  set_time_limit(120s)
+  (width, height) = each((320, 568), (568, 320), (932, 430))
+  tab = open_phone(width, height)
+  say(tab, "red", "touches blue")
+  presses = [
+    "Rehearse", "Replay", "Replay rehearsal 1: 0.0°, 2.5 lengths", "Shake on it", "+1°", "Shoot",
+    "Watch him make it come true", "Practice", "Practice shot", "Back to your shot",
+  ]
+
+  for control in presses {
+    // The control is as low in the window as it can be, as if the player had just scrolled to it.
+    tab.scroll_by(css("#billiards"), 0.0, -2000.0)
+    box = tab.bounding_box(control)
+    tab.scroll_by(css("#billiards"), 0.0, box.y + box.height - F64(height))
+    tab.tap(control)
+    wait(1s)
+    if control is not "Shake on it" | "+1°" | "Practice" {
+      expect tab.count(css(".trails")) == 1 and is_in_sight(tab, css(".on-show"), height)
+    }
+
+    if control == "Shoot" { expect is_in_sight(tab, css(".clauses"), height) }
+    expect not tab.overflows_horizontally(css("html, .paper, .controls, .caption, .direction"))
+    wait(5s)
+  }
+}
+
+test "a replay leaves the page where it was if the table is already in view" {
+  tab = open_phone(320, 568)
+  tab.tap("Rehearse")
+  wait(6s)
+  tab.tap("1 White hits a cushion")
+  tab.scroll_by(css("#billiards"), 0.0, 200.0)
+  expect is_in_sight(tab, css(".transport"), 568)
+  before = tab.bounding_box(css(".transport"))
+  tab.tap("Replay")
+  wait(1s)
+  expect tab.bounding_box(css(".transport")) == before
 }

@@ -67,20 +67,20 @@ pub view Aiming() {
   </fieldset>
 }
 
+// The button is disabled or removed while the balls roll, and would lose the focus.
+fn strike(move: CueMove) {
+  move_cue(move)
+  Window.focus("billiards")
+  if move == :shoot { Window.scroll_into_view("slip") }
+}
+
 view Rehearse() {
-  fn rehearse() {
-    playback.rehearse()
-
-    // The button is disabled while the balls roll, and would lose the focus.
-    Window.focus("billiards")
-  }
-
-  <FinalButton disabled={not playback.can_rehearse} on.press={rehearse()}>"Rehearse"</FinalButton>
+  <FinalButton disabled={not playback.can_rehearse} on.press={strike(:rehearse)}>"Rehearse"</FinalButton>
   <small class="left">"{session.game.rehearsals_left().with_noun("rehearsal", "rehearsals")} left"</small>
 }
 
 view Shoot() {
-  <FinalButton disabled={not playback.can_shoot} on.press={playback.shoot()}>"Shoot"</FinalButton>
+  <FinalButton disabled={not playback.can_shoot} on.press={strike(:shoot)}>"Shoot"</FinalButton>
   <small class="barred" role="status">
     if playback.barred_by is some(index) { "Too near rehearsal {index + 1}" }
   </small>

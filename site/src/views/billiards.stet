@@ -30,6 +30,13 @@ pub view Billiards() {
   var held_pointer: Int? = none
   var listener = shortcuts.Listener()
 
+  task keep_in_sight {
+    run while playback.is_playing
+    restart on playback.showing
+
+    Window.scroll_into_view("on-show")
+  }
+
   fn grab(event: PointerEvent) {
     if not playback.has_cue or event.button != 0 { return }
     @held_pointer = event.id

@@ -11,3 +11,5 @@ text {
   font: italic bold 25px var(--font-sans);
   text-anchor: middle;
 }
+
+@media (max-width: 52rem) { text { font-size: 34px; } }

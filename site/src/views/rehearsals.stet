@@ -2,6 +2,7 @@
 import ../rules/wording { shot_text }
 import ../state/playback
 import ../state/session
+import ./aiming { focus_cue }
 import ./record { Record }
 
 pub view RehearsalList() {
@@ -27,7 +28,7 @@ pub view RehearsalList() {
 
 fn go_on_aiming() {
   playback.line_up()
-  Window.focus("billiards")
+  focus_cue()
 }
 
 pub view RehearsalRecord() {

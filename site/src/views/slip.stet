@@ -11,7 +11,7 @@ import ./outcome { Outcome }
 import ./reckoning { Goodnight }
 
 pub view Slip() {
-  <section class="paper light slip" aria-label="Your claim" tabindex="-1">
+  <section id="slip" class="paper light slip" aria-label="Your claim" tabindex="-1">
     <h2>
       if playback.is_practicing {
         "In practice…"
