@@ -1,5 +1,5 @@
 import test_tabs { BrowserTab, css, open_blank_tab, wait }
-import ./helpers { say, shake_on_mixed_claim }
+import ./helpers { after_winning, open_saved, say, shake_on_mixed_claim }
 
 with test_tabs
 
@@ -83,4 +83,17 @@ test "a replay leaves the page where it was if the table is already in view" {
   tab.tap("Replay")
   wait(1s)
   expect tab.bounding_box(css(".transport")) == before
+}
+
+test "the evening's account fits the narrowest phone, whether it's empty or full" {
+  game = after_winning(each(0, 8))
+  tab = open_saved(game)
+  tab.resize(320, 568)
+  tab.click("Evening 1")
+  wait(1s)
+  expect not tab.overflows_horizontally(css("dialog, .reckoning, .things, form, footer"))
+  sheet = tab.bounding_box(css("dialog"))
+  for box in tab.bounding_boxes(css(".things svg, .rounds li, .reckoning :is(input, button)")) {
+    expect box.x >= sheet.x and box.x + box.width <= sheet.x + sheet.width
+  }
 }
