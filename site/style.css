@@ -67,6 +67,9 @@ dialog.paper { width: 38rem; max-width: calc(100vw - 1rem); }
 .offer { display: flex; align-items: baseline; justify-content: space-between; }
 .offer strong { font-size: 1.6rem; line-height: 1.1; animation: pop 0.3s; }
 
+/* The browser would hold these still as a rehearsal's record comes and goes, and move the cue's buttons. */
+.page:has(.rehearsal-record) :is(.slip, .shelf) { overflow-anchor: none; }
+
 @keyframes pop { from { scale: 1.35; } }
 
 /* A narrow screen has one column, and the table stays in sight while the slip scrolls under it. */

@@ -97,3 +97,16 @@ test "the evening's account fits the narrowest phone, whether it's empty or full
     expect box.x >= sheet.x and box.x + box.width <= sheet.x + sheet.width
   }
 }
+
+test "the cue's buttons stay under the finger as a rehearsal is cleared away" {
+  (width, height) = each((390, 844), (932, 430))
+  tab = open_phone(width, height)
+  tab.tap("Rehearse")
+  wait(6s)
+  tab.scroll_by(css("#billiards"), 0.0, -2000.0)
+  tab.scroll_by(css("#billiards"), 0.0, tab.bounding_box(css(".direction")).y - F64(height) / 3.0)
+  before = tab.bounding_box(css(".direction"))
+  tab.tap("+0.1°")
+  wait(1s)
+  expect tab.bounding_box(css(".direction")) == before
+}

@@ -1,5 +1,7 @@
 .picker, .draft { display: flex; align-items: center; gap: 0.45rem; }
 .picker select { flex: 1; min-width: 0; margin-left: 0.2rem; }
+.draft { flex-wrap: wrap; row-gap: 0; }
+.draft :global(.rehearsal-marks) { flex-basis: 100%; }
 .draft p { flex: 1; line-height: 1.25; }
 .draft small { display: block; }
 

@@ -56,11 +56,11 @@ view Draft() {
         }
         if @timing == :precedes { " The second thing needn’t happen at all." }
       </small>
-      <RehearsalMarks clause={@draft}/>
     </p>
     <button disabled={@is_said} on.click={session.add_clause(@draft)}>
       <Icon name={icons.plus}/>"Add"
     </button>
+    <RehearsalMarks clause={@draft}/>
   </div>
 }
 
