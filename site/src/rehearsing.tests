@@ -217,3 +217,11 @@ test "an old save's handshake has no rehearsal to take, and its shot is paid" {
   shoot(tab)
   expect tab.texts(css(".tally strong")) == ["7 teeth"]
 }
+
+test "the rules tell of rehearsals, his chalk and practice" {
+  tab = open_game()
+  tab.click("How to play")
+  for words in ["up to three times a table", "at least 0.2°", "Practice after the verdict"] {
+    expect tab.has_text(css(".help"), words)
+  }
+}

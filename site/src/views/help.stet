@@ -35,7 +35,17 @@ view Steps() {
       " He has tried {sample_count} random shots on this table. Each one that fits your claim "
       "lights a scale and leaves its trails on the cloth. The fewer there are, the more he pays."
     </li>
-    <li><b>"Shake on it,"</b> " and then aim white and shoot, once."</li>
+    <li>
+      <b>"Rehearse,"</b>
+      " up to three times a table, before the handshake. Each clause shows whether it held in "
+      "each rehearsal."
+    </li>
+    <li>
+      <b>"Shake on it,"</b>
+      " and shoot, once. He chalks each direction that you rehearsed, and the real shot must be "
+      "at least 0.2° from all of them, whatever its power."
+    </li>
+    <li><b>"Practice"</b> " after the verdict, as often as you like. It changes nothing."</li>
     <li><b>"Buy back"</b> " all six of your things before the tables run out."</li>
   </ol>
 }
@@ -51,6 +61,11 @@ view SmallPrint() {
       "your whole claim true, he offers nothing, however you word it. Another clause can set "
       "your claim apart."
     </li>
+    <li>
+      "A rehearsal pays nothing and changes no offer, and unused ones don’t carry over. To replay "
+      "one for nothing, pick it from the list or repeat its direction and power."
+    </li>
+    <li>"The spectacles and the compass are no help until the handshake."</li>
     <li>"There are no fouls. You may pocket white, and even say so."</li>
   </ul>
 }
