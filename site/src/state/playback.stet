@@ -1,7 +1,7 @@
 // Plays a shot on the screen. The game has already judged the real one by then.
 import ../rules/chalk { too_near }
-import ../rules/clauses { Clause }
-import ../rules/evidence { settled }
+import ../rules/clauses { Clause, judge }
+import ../rules/evidence { settled, what_is_settled_stays_settled }
 import ../rules/game { Evening, Round, Stage }
 import ../rules/physics
 import ../rules/samples { layout_for }
@@ -13,7 +13,13 @@ import ./sound
 // Progress follows a curve of this power, so the balls start fast and glide to a stop.
 const slowing = 2.4
 
-data Occasion { evening: Evening, table_number: Int, stage: Stage, rehearsals: List<Shot>, round: Round? }
+data Occasion {
+  evening: Evening,
+  table_number: Int,
+  stage: Stage,
+  rehearsals: List<Shot>,
+  round: Round?,
+}
 
 live occasion = Occasion {
   evening: session.evening,
@@ -48,7 +54,8 @@ pub live has_cue = session.game.stage != :judged or @is_practicing
 pub live can_aim = @has_cue and not @is_first_roll
 
 // A repeat only replays a rehearsal, so it's allowed even when none is left.
-pub live can_rehearse = @can_aim and session.game.stage == :bargaining
+pub live can_rehearse = @can_aim
+  and session.game.stage == :bargaining
   and (session.game.rehearsals_left() > 0 or session.game.rehearsals.has(aim.shot))
 
 // The earliest rehearsal that the cue is too near for the real shot.
@@ -84,15 +91,30 @@ pub fn shows_the_shot_that_was_judged() -> Bool {
   @showing != :real or @events == judged
 }
 
-// That proof lets off his shot, which stands in only once the player has seen their own fail.
+// That proof lets off the other shots. Rehearsals end at the real one, and his shot and practice
+// stand in for it only once the player has seen its verdict.
+tested claim if @showing is :rehearsal(_) { session.game.stage != :judged and @shot is not none }
 tested claim if @showing == :his { @his_shot is not none and not @is_first_roll }
-
-live rehearsed = session.game.rehearsals.map(tried => physics.play(session.layout, tried).events())
+tested claim if @showing is :practice(_) { session.game.stage == :judged and not @is_first_roll }
 
 // Whether the clause held in a rehearsal. In its first roll, only what has been shown counts.
 pub fn rehearsal_mark(clause: Clause, index: Size) -> Bool? {
-  if @is_first_roll and @showing == :rehearsal(index) { return settled(clause, @events[..@seen]) }
-  clause.holds(try @rehearsed.get(index))
+  spec layout = layout_for(session.game.evening, session.game.table_number)
+  claim if session.game.rehearsals.get(index) is some(tried) {
+    if result is some(holds) {
+      holds == (judge([clause], physics.play(layout, tried).events()) == :upheld)
+    } else {
+      @is_first_roll and @showing == :rehearsal(index)
+    }
+  }
+
+  rehearsed = physics.play(session.layout, try session.game.rehearsals.get(index)).events()
+  if @is_first_roll and @showing == :rehearsal(index) {
+    proof what_is_settled_stays_settled(clause, rehearsed, @seen)
+    return settled(clause, rehearsed[..@seen])
+  }
+
+  clause.holds(rehearsed)
 }
 
 // Puts the balls back on their spots.
@@ -121,6 +143,9 @@ pub fn shoot() {
 }
 
 pub fn practice() {
+  // Every move reads and writes the save, so this makes none.
+  claim never uses Storage
+
   if @is_practicing { show(:practice(aim.shot)) }
 }
 

@@ -53,7 +53,12 @@ pub fn focus_cue() {
 
 pub view Aiming() {
   if not playback.has_cue { return }
-  <fieldset id="cue-panel" class="paper light cue-panel" aria-label="The cue" disabled={not playback.can_aim}>
+  <fieldset
+    id="cue-panel"
+    class="paper light cue-panel"
+    aria-label="The cue"
+    disabled={not playback.can_aim}
+  >
     <Direction/>
     <Power/>
     <div class="stroke">
@@ -75,8 +80,12 @@ fn strike(move: CueMove) {
 }
 
 view Rehearse() {
-  <FinalButton disabled={not playback.can_rehearse} on.press={strike(:rehearse)}>"Rehearse"</FinalButton>
-  <small class="left">"{session.game.rehearsals_left().with_noun("rehearsal", "rehearsals")} left"</small>
+  <FinalButton disabled={not playback.can_rehearse} on.press={strike(:rehearse)}>
+    "Rehearse"
+  </FinalButton>
+  <small class="left">
+    "{session.game.rehearsals_left().with_noun("rehearsal", "rehearsals")} left"
+  </small>
 }
 
 view Shoot() {

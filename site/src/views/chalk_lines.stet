@@ -19,10 +19,10 @@ pub view ChalkLines() {
 view ChalkLine(number: Int, shot: Shot) {
   live white = session.layout.white
   live heading = Vector.toward(shot.degrees())
-  live length = min(longest_line, min(
-    room(@white.x, @heading.x, table_length),
-    room(@white.y, @heading.y, table_width),
-  ))
+  live length = min(
+    longest_line,
+    min(room(@white.x, @heading.x, table_length), room(@white.y, @heading.y, table_width)),
+  )
   live label = @white + @heading * (@length + stagger * F64(number + 1 - most_rehearsals))
 
   <g class="chalk">

@@ -13,7 +13,11 @@ const scale_rows = 8
 const scale_columns = sample_count / scale_rows
 
 live mood: Mood = match session.game.round()?.verdict {
-  none => if session.game.stage == :bargaining and not playback.is_first_roll { :sly } else { :watchful }
+  none => if session.game.stage == :bargaining and not playback.is_first_roll {
+    :sly
+  } else {
+    :watchful
+  }
   some(_) if playback.is_in_suspense => :watchful
   some(:upheld) => :tearful
   some(:broken(_)) => :gloating

@@ -12,11 +12,7 @@ pub view Record() {
       for i, event in playback.events key i {
         if playback.is_first_roll and i >= playback.seen { continue }
         <li class.to-come={i >= playback.seen}>
-          <button
-            class="plain"
-            disabled={playback.is_first_roll}
-            on.click={playback.seek_event(i)}
-          >
+          <button class="plain" disabled={playback.is_first_roll} on.click={playback.seek_event(i)}>
             <span class="position">{i + 1}</span>
             " "
             <Sentence text={event_text(event)}/>

@@ -23,7 +23,9 @@ pub view RehearsalList() {
   </ol>
 
   // On a phone, what he says of this may have scrolled away.
-  <small class="reminder">"He chalks each direction. The real shot must be at least 0.2° from them all."</small>
+  <small class="reminder">
+    "He chalks each direction. The real shot must be at least 0.2° from them all."
+  </small>
 }
 
 fn go_on_aiming() {
@@ -33,6 +35,7 @@ fn go_on_aiming() {
 
 pub view RehearsalRecord() {
   :rehearsal(index) = playback.showing else return
+
   <section class="paper light rehearsal-record" aria-labelledby="rehearsal-heading">
     <header>
       <h2 id="rehearsal-heading">"In rehearsal {index + 1}…"</h2>

@@ -47,7 +47,9 @@ view Bargaining() {
     <span>"True in {session.times_true} of his {sample_count} shots"</span>
     <strong key={session.offer}>{teeth_text(session.offer)}</strong>
   </p>
-  <FinalButton disabled={session.offer == 0 or playback.is_first_roll} on.press={shake()}>"Shake on it"</FinalButton>
+  <FinalButton disabled={session.offer == 0 or playback.is_first_roll} on.press={shake()}>
+    "Shake on it"
+  </FinalButton>
 }
 
 fn shake() {
