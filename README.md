@@ -25,8 +25,9 @@ Stet's pages are experimental. This one has been tried only in Chromium.
 
 ## Limits
 
-- A reload keeps the deal, but puts the cue back to 0° and its first power.
-- A save is checked as it loads, for its teeth and its limits. But it isn't replayed, so a careful forgery loads.
+- A reload keeps the deal and the rehearsals, but puts the cue back to 0° and its first power.
+- A save is checked as it loads, for its teeth, its limits and his chalk. But it isn't replayed, so a careful forgery loads.
+- The release before rehearsals drops them from a save that it writes, and their chalk with them.
 - A save that has been deleted, as by clearing the site's data, looks like a first visit.
 
 ## The rules that it keeps
@@ -37,11 +38,15 @@ These are proved, for calls that return:
 - **Adding a clause never lowers the offer,** and leaves the table and its 400 samples as they were. Each sample's events are those of its own shot on your table. Unless he has seen the claim, the offer follows the formula below, so a rarer claim never pays less, and it's nothing only for a claim that always came true. It's 100 teeth only for one that never did.
 - **He never makes a deal on a claim that a paid shot would have made true,** however it's worded. A paid shot is yours, at an earlier table this evening, whose claim was upheld. He has *seen* a claim when all its clauses are true of one such shot, and then he offers nothing. The table that's found for him to name is the earliest.
 - **A failed claim names a clause that you said and that was false,** and it's the first such on the slip.
+- **No real shot is less than 0.2° from a rehearsal at its table,** around the circle and at any power. After a handshake, any other shot is taken. The rehearsal that's found for the page to name is the earliest that's too near.
+- **No table gets a fourth rehearsal, or one after its handshake** or once the evening is over. Until then a new shot spends one and a repeat doesn't. No move gives one back, and each table begins with none spent. That a reload or a second tab has the same game is only tested.
+- **A rehearsal changes nothing but the table's list of rehearsals,** so the offer, the verdicts and your teeth stay as they were. Taking a practice shot neither reads nor writes the save. That the other controls of practice make no move is only tested.
+- A clause's mark for a rehearsal is what the judge would say of that shot on this table. It's missing only during that rehearsal's first roll. That it doesn't come too early then is only tested.
 - He hears a clause unless the slip is full or it's there already.
 - The claim and the price can't change between the handshake and the shot, and each table gets one shot. Its round keeps the clauses, the price and the shot that gave its verdict. No move changes the evening's number, an earlier round or a purchase.
 - The evening is over exactly when you have everything back, or have shot at eight tables, or ten with the watch. While it's over there's no new deal or table, though a handshake from before the last purchase still gets its shot.
 - No control asks for a new evening in place of one that's under way, unless a question has been answered yes. Which question that was, and that only the game it named is replaced, are only tested.
-- The table, the samples, the paid shots and the offer that the views are given are the game's own, and the events of your replay are the ones that were judged.
+- The table, the samples, the paid shots and the offer that the views are given are the game's own, and the events of your real shot's replay are the ones that were judged.
 - A clause is settled as soon as anything that it names has been done, and then stays that way.
 - A counter-offer quotes the real price, is a raise, is for a new clause, makes a claim that no paid shot fits, and came true in at least one of his shots. He checks the raise and the true shot each time, and otherwise makes none.
 - Every tooth that you've won is in your hand or was spent. You can buy whatever you can afford, at its price, and you never owe any teeth or buy a thing twice.
@@ -60,11 +65,11 @@ These are only tested:
 - The tables. All 99,990 are laid out and checked, 30 are tried for how he aims, and three are pinned with their samples, since saved games rely on them.
 - The English for each clause, explanation and remark, and that no two clauses read the same.
 - That he usually has a counter-offer, though they can run out once he has paid for many shots. That the page hands the paid shots to his counter-offers and to the quote for a draft clause.
-- That his shot replaces yours only when you ask after a failed claim, and that it makes the claim true.
-- What the page draws and says, and its controls, including on later evenings and tables, and on phones held either way up. A double click makes one move. While the balls roll, the slip tells only of events that have been shown. Every page test also checks that a handshake is at the price on show.
+- That his shot replaces yours only when you ask after a failed claim, and that it makes the claim true. That practice comes only after the verdict, that the page names the shot on show, and that the verdict stands only under the real one.
+- What the page draws and says, and its controls, including on later evenings and tables, and on phones held either way up, where the table is in view while a shot rolls. A double click makes one move. While the balls roll, the slip tells only of events that have been shown. Every page test also checks that a handshake is at the price on show.
 - What the question before "Start afresh" says, that Enter, Escape and a double click keep the evening, and that a yes is dropped if another tab has moved since.
 - That you're told of a save that can't be read. A tab that had already read it plays on with its own copy.
-- Saving, including that an old save still loads and keeps its handshake, even one that he would now refuse, and that a reload or a second tab gives no second shot. If a tab has missed another's moves, a press there brings it up to date and does nothing else. A browser that won't save loses the game at a reload, and starting an evening afresh gives its tables again.
+- Saving, including that an old save still loads and keeps its handshake, even one that he would now refuse, and that a reload or a second tab gives no second shot or fourth rehearsal. If a tab has missed another's moves, a press there brings it up to date and does nothing else. A browser that won't save loses the game at a reload, and starting an evening afresh gives its tables and their rehearsals again.
 
 How the sounds sound is neither proved nor tested.
 
@@ -75,6 +80,9 @@ How the sounds sound is neither proved nor tested.
 - A claim has up to three clauses, or five with the notebook. He names the first that failed, and the slip marks them all.
 - For a claim that came true n times, he offers 2 × (400 − n) / (n + 8) teeth, rounded up. He'll take one that's impossible, after a warning.
 - Three things keep easy claims from paying too well. About three in four of his shots go at a random part of a random ball, and the rest go anywhere. The softest shot rolls a table's length. He won't pay twice for the same trick.
+- While a rehearsal rolls for the first time, the cue and "Shake on it" wait for it. Its last moment then stays on show until you move the cue or press "Back to aiming".
+- He explains his chalk at each table's first rehearsal. The chalk and the rehearsals' marks go at the real shot.
+- After the verdict the cue stays away until you press "Practice". S then takes a practice shot, and the spectacles and the compass work.
 - The balls have no spin, and slow in proportion to their speed. So each contact is solved for directly, with no time steps.
 
 ## The code
@@ -83,7 +91,8 @@ site/src/rules has the rules and their claims, with no vars or views. site/src/s
 
 It uses Stet's look, icons, dialog, toasts and shortcuts. It leaves out these parts:
 
-- data_table, since the events and the rounds are short lists whose order is their meaning.
+- data_table, since the events, the rehearsals and the rounds are short lists whose order is their meaning.
 - sortable, since the order of a claim's clauses doesn't change its price or its truth.
 - menus and combobox, since a plain select suits nine choices.
+- tabs, since picking a rehearsal replays it and moves the cue, and often none is picked.
 - tooltips, since each belonging's use is printed under it.
