@@ -13,9 +13,11 @@ A rehearsal is spent and saved as it's struck. It pays nothing, and changes no o
 
 The line under the table says which shot is on show, with its direction and power: the real one, a rehearsal, practice or his.
 
-The game is saved in the browser. If the save can't be read, the page begins evening 1 and says so, until you dismiss that or make a move.
+The game is saved in the browser. If the save can't be read, the page begins evening 1, or a link's evening, and says so, until you dismiss that or make a move.
 
 Evenings are numbered, and the same number gives a friend the same tables. "Start afresh" asks first if the evening is under way, which means that it isn't over and has had a rehearsal, a handshake or a shot. The question opens on "Keep it", so to lose the evening you have to click "Lose it" or move the focus there.
+
+"Copy a link", in the evening's account, copies the page's own address, ending in `?evening=7` while you're playing evening 7. The page says whether the browser copied it, and the account shows the link too. It carries only the number, so a friend who opens it gets your tables and nothing of your game. If its number isn't a whole number from 1 to 9999, the page opens as it would at its plain address, and says that the link names no evening. Anything else after the question mark is ignored.
 
     stet run --watch    # serves the page, and prints its address
     stet test
@@ -83,6 +85,9 @@ How the sounds sound is neither proved nor tested.
 - While a rehearsal rolls for the first time, the cue and "Shake on it" wait for it. Its last moment then stays on show until you move the cue or press "Back to aiming".
 - He explains his chalk at each table's first rehearsal. The chalk and the rehearsals' marks go at the real shot.
 - After the verdict the cue stays away until you press "Practice". S then takes a practice shot, and the spectacles and the compass work.
+- A link to another evening does what "Start afresh" does, so it asks first if yours is under way. A link to the evening that you have already leaves it as it is, even if it's over.
+- Once a link has been followed, declined or refused, the address goes back to the plain one. So a reload never follows it again.
+- A link's number is written in digits alone. If it has several numbers, the first counts.
 - The balls have no spin, and slow in proportion to their speed. So each contact is solved for directly, with no time steps.
 
 ## The code
