@@ -1,10 +1,12 @@
 import icons { Icon }
 import widgets/dialog
 import ./rules/game { Game }
+import ./rules/links
 import ./state/playback
 import ./state/session
 import ./state/sound
 import ./views/aiming { Aiming }
+import ./views/arrival { Arrival }
 import ./views/billiards { Billiards }
 import ./views/caption { Caption }
 import ./views/crocodile { Crocodile }
@@ -20,6 +22,13 @@ import ./views/tally { Tally }
 // No control, even one that's added later, replaces an evening that's under way without a yes.
 claim before session.begin(_, replaced) {
   not replaced.is_under_way() or dialog.confirm returned true
+}
+
+// A new evening is the one that was typed, or the one that a link names. A link never begins the
+// player's own again, so however often it's opened, it gives back no rehearsal or shot.
+claim before session.begin(number, replaced) {
+  reckoning.typed_evening returned some(number)
+    or (links.evening_named returned some(number) and number != replaced.evening)
 }
 
 claim never uses Game.new except [session.begin]
@@ -53,6 +62,7 @@ view Page() {
     <div class="dealings"><Speech/><Slip/><RehearsalRecord/></div>
     <Reckoning/>
     <LostSave/>
+    <Arrival/>
     <dialog.ConfirmDialog/>
   </main>
 }

@@ -8,18 +8,20 @@ import ./rules/game { Evening, Game }
 import ./rules/samples { samples_for }
 import ./rules/shot { Angle, Shot }
 
-pub fn open_game(browser: Str = "tab") -> BrowserTab {
-  tab = open_tab("/", browser: browser)
+pub fn open_game(browser: Str = "tab", at: Str = "/") -> BrowserTab {
+  tab = open_tab(at, browser: browser)
   tab.set_frame_rate(5)
   tab
 }
 
-pub fn open_saved(game: Game) -> BrowserTab { open_stored(json.encode(game)) }
+pub fn open_saved(game: Game, at: Str = "/") -> BrowserTab {
+  open_stored(json.encode(game), at: at)
+}
 
-pub fn open_stored(save: Str) -> BrowserTab {
+pub fn open_stored(save: Str, at: Str = "/") -> BrowserTab {
   tab = open_blank_tab()
   tab.store(:local, "game", save)
-  tab.visit("/")
+  tab.visit(at)
   tab.set_frame_rate(5)
   tab
 }

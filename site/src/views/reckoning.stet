@@ -22,11 +22,17 @@ task celebrate {
   open()
 }
 
-action begin() {
+action start_afresh() {
   skip if running
 
-  number = @next_evening else return
-  replaced = copy session.game
+  number = typed_evening() else return
+  await begin(number, copy session.game)
+}
+
+// This is a function so that a claim in app.stet can tell a typed number from a link's.
+fn typed_evening() -> Evening? { @next_evening }
+
+pub fn begin(number: Evening, replaced: Game) {
   if replaced.is_under_way() and not await agrees_to_lose(replaced, number) { return }
   session.begin(number, replaced)
   @is_open = false
@@ -92,7 +98,7 @@ view RoundRow(round: Round) {
 }
 
 view NewEvening() {
-  <form class="controls" on.submit={begin()}>
+  <form class="controls" on.submit={start_afresh()}>
     <label>
       "Number of the next evening" <input inputmode="numeric" value={edit @next_evening}/>
     </label>

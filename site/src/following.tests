@@ -1,0 +1,166 @@
+// A link takes the player to its evening, but never costs them their own unasked.
+import json
+import test_tabs { BrowserTab, css, open_blank_tab, role, wait }
+import ./helpers {
+  after_rehearsing, after_winning, open_game, open_saved, rehearse, say, shoot, turn_to,
+}
+import ./rules/belongings { Belonging }
+import ./rules/clauses { Clause, Feat }
+import ./rules/game { Game }
+
+with test_tabs
+
+fn tally(tab: BrowserTab) -> List<Text> { tab.texts(css(".tally > *")) }
+fn offer(tab: BrowserTab) -> List<Text> { tab.texts(css(".offer > *")) }
+fn question(tab: BrowserTab) -> List<Text> { tab.texts(css("dialog.confirm :is(h2, p)")) }
+fn is_saved(tab: BrowserTab, game: Game) -> Bool { tab.stored(:local, "game") == json.encode(game) }
+
+fn is_refused(tab: BrowserTab) -> Bool {
+  tab.count(css(".toast"), showing: "That link names no evening.") == 1
+}
+
+// Evening 1 at each point where it's under way: a rehearsal, a handshake and a later table.
+fn games_under_way() -> List<Game> {
+  var shaken = Game(1)
+  shaken.add_clause(Clause.happens(Feat { ball: :white, deed: :drops }))
+  shaken.shake()
+  [after_rehearsing([0]), shaken, after_winning(1)]
+}
+
+// Evening 1 with its tables run out, and with everything bought back.
+fn games_that_are_over() -> List<Game> {
+  var won = after_winning(6)
+  for thing in Belonging.all { won.buy(thing) }
+  [after_winning(8), won]
+}
+
+test "a link opens its evening at the first table, ready to play" {
+  tab = open_game(at: "/?evening=7")
+  expect tab.is_visible("Evening 7") and tally(tab) == ["Table 1 of 8", "0 teeth"]
+  expect tab.is_visible("3 rehearsals left") and tab.count(css(".toast")) == 0
+  say(tab, "white", "is pocketed")
+  expect offer(tab) == ["True in 67 of his 400 shots", "9 teeth"]
+
+  tab.click("Shake on it")
+  turn_to(tab, 1180)
+  shoot(tab)
+  expect tab.count(css(".events li")) == 1 and tally(tab) == ["Table 1 of 8", "9 teeth"]
+}
+
+test "links reach the first and last evenings, whatever else is in the query" {
+  (query, evening, ball, deed, fits, price) = each(
+    ("evening=9999", 9999, "white", "is pocketed", 83, 7),
+    ("evening=1", 1, "white", "is pocketed", 92, 7),
+    ("from=chat&evening=52", 52, "red", "touches blue", 38, 16),
+    ("x=%E0%A4%A&evening=52&evening=7&teeth=500#top", 52, "red", "touches blue", 38, 16),
+    ("from=chat", 1, "white", "is pocketed", 92, 7),
+    ("last_evening=7#evening=7", 1, "white", "is pocketed", 92, 7),
+  )
+
+  tab = open_game(at: "/?{query}")
+  expect tab.is_visible("Evening {evening}") and tab.count(css(".toast")) == 0
+  say(tab, ball, deed)
+  expect offer(tab) == ["True in {fits} of his 400 shots", "{price} teeth"]
+}
+
+test "a link gives the same game and screen as its number does when it's typed" {
+  evening = each(2, 52, 9999)
+  typed = open_game()
+  typed.click("Evening 1")
+  typed.type("Number of the next evening", "{evening}")
+  typed.click("Start afresh")
+  linked = open_game(browser: "friend", at: "/?evening={evening}")
+  expect is_saved(linked, Game(evening)) and is_saved(typed, Game(evening))
+  expect linked.screen() == typed.screen()
+}
+
+test "a link that names no evening opens the page as its plain address does, and says so" {
+  number = each("0", "10000", "-7", "7.5", "seven", "")
+  tab = open_game(at: "/?evening={number}")
+  wait(10m)
+  expect tab.is_visible("Evening 1") and is_refused(tab) and tab.stored(:local, "game") is none
+  tab.reload()
+  expect not is_refused(tab)
+}
+
+test "a link that names no evening keeps the saved one, even if it isn't under way" {
+  game = each(Game(52), after_winning(1, evening: 52))
+  tab = open_saved(game, at: "/?evening=0")
+  expect is_refused(tab) and question(tab).is_empty()
+  expect tab.is_visible("Evening 52") and is_saved(tab, game)
+}
+
+test "a link asks before losing an evening that's under way, and Enter or Escape keeps it" {
+  game = games_under_way()[each(0..3)]
+  tab = open_saved(game, at: "/?evening=7")
+  expect question(tab) == [
+    "Lose evening 1?",
+    "You would lose its {game.teeth} teeth and 0 belongings, and begin evening 7.",
+  ]
+
+  tab.press(each("enter", "escape"))
+  expect question(tab).is_empty() and is_saved(tab, game)
+  tab.reload()
+  expect question(tab).is_empty() and tab.is_visible("Evening 1")
+}
+
+test "the question outlasts a reload, and a yes begins the link's evening" {
+  tab = open_saved(after_winning(1), at: "/?evening=7")
+  tab.reload()
+  tab.click("Lose it")
+  expect tab.is_visible("Evening 7") and is_saved(tab, Game(7)) and tab.address() == "/"
+}
+
+test "a yes to a link is dropped if another tab has played on meanwhile" {
+  first = open_saved(after_rehearsing([0]))
+  second = open_game(at: "/?evening=7")
+  rehearse(first, 10)
+  second.click("Lose it")
+  expect second.is_visible("Evening 1") and is_saved(second, after_rehearsing([0, 10]))
+}
+
+test "a link replaces at once an evening that hasn't begun or is over, and shows the table" {
+  game = ([Game(52)] + games_that_are_over())[each(0..3)]
+  tab = open_saved(game, at: "/?evening=7")
+  expect tab.is_visible("Evening 7") and is_saved(tab, Game(7))
+  expect not tab.is_visible(role(:dialog)) and question(tab).is_empty()
+}
+
+test "a link to the evening that the player has already leaves it as it is" {
+  set_time_limit(120s)
+  var drafted = Game(1)
+  drafted.add_clause(Clause.happens(Feat { ball: :red, deed: :drops }))
+  tab = open_game()
+  for game in [drafted] + games_under_way() + games_that_are_over() {
+    tab.store(:local, "game", json.encode(game))
+    tab.visit("/?evening=1")
+    expect question(tab).is_empty() and is_saved(tab, game) and tab.address() == "/"
+  }
+}
+
+test "neither a reload nor the link in a second tab gives a rehearsal back" {
+  tab = open_game(at: "/?evening=7")
+  rehearse(tab, 0)
+  tab.reload()
+  second = open_game(at: "/?evening=7")
+  for it in [tab, second] {
+    expect it.is_visible("Evening 7") and it.is_visible("2 rehearsals left")
+  }
+}
+
+test "after starting afresh, a reload doesn't go back to the link's evening" {
+  tab = open_game(at: "/?from=chat&evening=7")
+  tab.click("Evening 7")
+  tab.type("Number of the next evening", "52")
+  tab.click("Start afresh")
+  tab.reload()
+  expect tab.is_visible("Evening 52") and is_saved(tab, Game(52))
+}
+
+test "a link works in a browser that won't save" {
+  tab = open_blank_tab()
+  tab.set_storage_full(true)
+  tab.visit("/?evening=7")
+  say(tab, "white", "is pocketed")
+  expect tab.is_visible("Evening 7") and offer(tab) == ["True in 67 of his 400 shots", "9 teeth"]
+}

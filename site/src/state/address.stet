@@ -1,0 +1,11 @@
+// The page's address, which may be a link to an evening.
+import router
+import ../rules/links { parameter, plain_address }
+
+// What the address gives for the evening's number, which may be any text at all.
+pub live linked_number = router.query(parameter)
+
+// Otherwise a reload would follow the link again, away from any evening that has been begun since.
+pub fn forget_link() {
+  if Href.on_this_site(plain_address(router.url)) is some(plain) { router.replace(plain) }
+}
