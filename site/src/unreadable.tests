@@ -86,3 +86,17 @@ test "a move clears the notice even if it can't be saved" {
   tab.click("Add")
   expect not is_told(tab) and tab.count(css(".clauses li")) == 1
 }
+
+test "a link doesn't hide the loss, which is told until it's dismissed or a move is made" {
+  evening = each(1, 7)
+  tab = open_stored("\{", at: "/?evening={evening}")
+  expect tab.is_visible("Evening {evening}") and is_told(tab)
+  tab.reload()
+  expect tab.is_visible("Evening {evening}") and is_told(tab)
+
+  tab.click(each("Dismiss", "Add"))
+  expect not is_told(tab)
+  tab.reload()
+  expect tab.is_visible("Evening {evening}") and not is_told(tab)
+  expect tab.stored(:local, "game.unread") == "\{"
+}

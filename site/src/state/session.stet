@@ -15,9 +15,12 @@ live saved = storage.slot(save_key, first_game)
 
 pub live game = @saved.value
 
-// The first game stands in for a save that couldn't be read, and no move has been made in it. A tab
+// Whether a link's evening was saved over a lost one, and the player has made no move since.
+live lost_under_link = storage.slot("lost_under_link", false)
+
+// A new game stands in for a save that couldn't be read, and no move has been made in it. A tab
 // that had read the save before it was damaged still has its own game.
-pub live is_save_lost = @saved.is_unreadable and @saved.found is none
+pub live is_save_lost = (@saved.is_unreadable and @saved.found is none) or @lost_under_link.value
 
 // These two are named so that what follows is worked out once a table, and not at every move.
 pub live evening = @game.evening
@@ -66,6 +69,7 @@ fn make(move: pure fn(edit Game)) -> ignorable Bool {
   })
 
   if @saved.is_unreadable { replace_unreadable_save() }
+  if @lost_under_link.value { @lost_under_link.set(false) }
   is_made
 }
 
@@ -79,6 +83,9 @@ fn replace_unreadable_save() {
 pub fn accept_lost_save() {
   make(_ => {})
 }
+
+// A link's evening begins before the player can have read of the loss.
+pub fn keep_telling_of_loss() { @lost_under_link.set(true) }
 
 pub fn add_clause(clause: Clause) { make(it => it.add_clause(clause)) }
 pub fn remove_clause(clause: Clause) { make(it => it.remove_clause(clause)) }

@@ -1,5 +1,6 @@
 // Takes the player to the evening that a link names, as the page opens.
 import widgets/toasts
+import ../rules/game { Evening }
 import ../rules/links { evening_named }
 import ../state/address
 import ../state/session
@@ -8,12 +9,19 @@ import ./reckoning
 pub view Arrival() {
   task follow_link {
     number = address.linked_number else return
-    own = copy session.game
     match evening_named(number) {
-      some(evening) => if evening != own.evening { await reckoning.begin(evening, own) }
+      some(evening) => await go_to(evening)
       none => toasts.show("That link names no evening.", kind: :warning, duration: 0s)
     }
 
     address.forget_link()
   }
+}
+
+fn go_to(evening: Evening) {
+  own = copy session.game
+  if evening == own.evening { return }
+  was_save_lost = session.is_save_lost
+  await reckoning.begin(evening, own)
+  if was_save_lost { session.keep_telling_of_loss() }
 }
