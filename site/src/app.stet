@@ -2,6 +2,7 @@ import icons { Icon }
 import widgets/dialog
 import ./rules/game { Game }
 import ./rules/links
+import ./state/copying { BrowserCopier, Copier }
 import ./state/playback
 import ./state/session
 import ./state/sound
@@ -18,6 +19,8 @@ import ./views/shelf { Shelf }
 import ./views/slip { Slip }
 import ./views/speech { Speech }
 import ./views/tally { Tally }
+
+with Copier = BrowserCopier {}
 
 // No control, even one that's added later, replaces an evening that's under way without a yes.
 claim before session.begin(_, replaced) {

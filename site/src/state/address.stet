@@ -1,6 +1,12 @@
 // The page's address, which may be a link to an evening.
+import browser
 import router
-import ../rules/links { parameter, plain_address }
+import ../rules/links { link_to, parameter, plain_address }
+import ./session
+
+var origin = window.origin
+
+pub live link = link_to(session.evening, "{@origin}{router.url}")
 
 // What the address gives for the evening's number, which may be any text at all.
 pub live linked_number = router.query(parameter)

@@ -6,6 +6,7 @@ import ../rules/game { Evening, Game, Round, last_evening }
 import ../rules/wording { capitalized, clause_text, teeth_text }
 import ../state/session
 import ./final_button { FinalButton }
+import ./invitation { Invitation }
 import ./pictures { Picture }
 
 var is_open = false
@@ -76,6 +77,7 @@ pub view Reckoning() {
         "after {session.game.rounds.size.with_noun("shot", "shots")} on evening {session.evening}."
       </p>
       if session.game.is_over() { <p class="farewell">"“{farewell(session.game)}”"</p> }
+      <Invitation/>
       <ol class="rounds">
         for i, round in session.game.rounds key i { <RoundRow round={round}/> }
       </ol>
