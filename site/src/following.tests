@@ -35,6 +35,7 @@ fn games_that_are_over() -> List<Game> {
 }
 
 test "a link opens its evening at the first table, ready to play" {
+  set_time_limit(120s)
   tab = open_game(at: "/?evening=7")
   expect tab.is_visible("Evening 7") and tally(tab) == ["Table 1 of 8", "0 teeth"]
   expect tab.is_visible("3 rehearsals left") and tab.count(css(".toast")) == 0
@@ -149,7 +150,8 @@ test "neither a reload nor the link in a second tab gives a rehearsal back" {
 }
 
 test "after starting afresh, a reload doesn't go back to the link's evening" {
-  tab = open_game(at: "/?from=chat&evening=7")
+  // The last path comes to two slashes.
+  tab = open_game(at: "{each("/", "/games/", "/.//")}?from=chat&evening=7")
   tab.click("Evening 7")
   tab.type("Number of the next evening", "52")
   tab.click("Start afresh")

@@ -13,5 +13,7 @@ pub live linked_number = router.query(parameter)
 
 // Otherwise a reload would follow the link again, away from any evening that has been begun since.
 pub fn forget_link() {
-  if Href.on_this_site(plain_address(router.url)) is some(plain) { router.replace(plain) }
+  // A path that begins with two slashes would name another site, so there the query is only
+  // emptied.
+  router.replace(Href.on_this_site(plain_address(router.url)) else "?")
 }
