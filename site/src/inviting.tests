@@ -96,3 +96,9 @@ test "the whole link and what's said of it fit the narrowest phone"
     expect box.y >= sheet.y and box.y + box.height <= sheet.y + sheet.height
   }
 }
+
+test "the rules tell of the link" {
+  tab = open_game()
+  tab.click("How to play")
+  expect tab.has_text(css(".help"), "press “Copy a link”. It carries only the evening’s number.")
+}

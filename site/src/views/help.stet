@@ -67,5 +67,10 @@ view SmallPrint() {
     </li>
     <li>"The spectacles and the compass are no help until the handshake."</li>
     <li>"There are no fouls. You may pocket white, and even say so."</li>
+    <li>
+      "To give a friend the same tables, open the evening’s account with the “Evening” button, and "
+      "press “Copy a link”. It carries only the evening’s number. A link asks before it replaces "
+      "an evening that’s under way."
+    </li>
   </ul>
 }
