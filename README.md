@@ -31,6 +31,8 @@ Stet's pages are experimental. This one has been tried only in Chromium.
 - A save is checked as it loads, for its teeth, its limits and his chalk. But it isn't replayed, so a careful forgery loads.
 - The release before rehearsals drops them from a save that it writes, and their chalk with them.
 - A save that has been deleted, as by clearing the site's data, looks like a first visit.
+- A browser keeps one evening, so following a link gives up the one before. Going back to that by its own link starts it afresh, with its rehearsals.
+- In a browser that won't save, a reload goes back to evening 1, and not to the link's evening.
 
 ## The rules that it keeps
 
@@ -48,6 +50,9 @@ These are proved, for calls that return:
 - The claim and the price can't change between the handshake and the shot, and each table gets one shot. Its round keeps the clauses, the price and the shot that gave its verdict. No move changes the evening's number, an earlier round or a purchase.
 - The evening is over exactly when you have everything back, or have shot at eight tables, or ten with the watch. While it's over there's no new deal or table, though a handshake from before the last purchase still gets its shot.
 - No control asks for a new evening in place of one that's under way, unless a question has been answered yes. Which question that was, and that only the game it named is replaced, are only tested.
+- **A link never begins the player's own evening again,** so opening it gives back no rehearsal or shot there. It begins only the evening that its number names, and the rule above covers it too. That it does begin that evening, with the same game as typing the number gives, is only tested.
+- A link is written as the address up to its query or fragment, and then only the evening's number. Each number from 1 to 9999 is read back as itself, and no other whole number names an evening. Finding the page's address and the number in it, and refusing other text, are only tested.
+- **Copying a link neither reads nor writes the save,** as every move does.
 - The table, the samples, the paid shots and the offer that the views are given are the game's own, and the events of your real shot's replay are the ones that were judged.
 - A clause is settled as soon as anything that it names has been done, and then stays that way.
 - A counter-offer quotes the real price, is a raise, is for a new clause, makes a claim that no paid shot fits, and came true in at least one of his shots. He checks the raise and the true shot each time, and otherwise makes none.
@@ -70,7 +75,8 @@ These are only tested:
 - That his shot replaces yours only when you ask after a failed claim, and that it makes the claim true. That practice comes only after the verdict, that the page names the shot on show, and that the verdict stands only under the real one.
 - What the page draws and says, and its controls, including on later evenings and tables, and on phones held either way up, where the table is in view while a shot rolls. A double click makes one move. While the balls roll, the slip tells only of events that have been shown. Every page test also checks that a handshake is at the price on show.
 - What the question before "Start afresh" says, that Enter, Escape and a double click keep the evening, and that a yes is dropped if another tab has moved since.
-- That you're told of a save that can't be read. A tab that had already read it plays on with its own copy.
+- That the link on show and on the clipboard is to the evening being played, what's said of copying it, and that a reload doesn't follow a link again. The browser that won't copy is a fake one.
+- That you're told of a save that can't be read, even when a link opens the page. A tab that had already read it plays on with its own copy.
 - Saving, including that an old save still loads and keeps its handshake, even one that he would now refuse, and that a reload or a second tab gives no second shot or fourth rehearsal. If a tab has missed another's moves, a press there brings it up to date and does nothing else. A browser that won't save loses the game at a reload, and starting an evening afresh gives its tables and their rehearsals again.
 
 How the sounds sound is neither proved nor tested.
@@ -92,7 +98,7 @@ How the sounds sound is neither proved nor tested.
 
 ## The code
 
-site/src/rules has the rules and their claims, with no vars or views. site/src/state has the saved game, the aim and the playback, with the claims that tie them to the rules, and site/src/views draws them. The page tests are in site/src.
+site/src/rules has the rules and their claims, with no vars or views. site/src/state has the saved game, the aim, the playback and the page's address, with the claims that tie them to the rules, and site/src/views draws them. The page tests are in site/src.
 
 It uses Stet's look, icons, dialog, toasts and shortcuts. It leaves out these parts:
 
