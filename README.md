@@ -52,7 +52,7 @@ These are proved, for calls that return:
 - No control asks for a new evening in place of one that's under way, unless a question has been answered yes. Which question that was, and that only the game it named is replaced, are only tested.
 - **A link never begins the player's own evening again,** so opening it gives back no rehearsal or shot there. It begins only the evening that its number names, and the rule above covers it too. That it does begin that evening, with the same game as typing the number gives, is only tested.
 - A link is written as the address up to its query or fragment, and then only the evening's number. Each number from 1 to 9999 is read back as itself, and no other whole number names an evening. Finding the page's address and the number in it, and refusing other text, are only tested.
-- **Copying a link neither reads nor writes the save,** as every move does.
+- **Copying a link makes no move,** since it never uses the browser's storage, and every move does. That its button does nothing else is only tested.
 - The table, the samples, the paid shots and the offer that the views are given are the game's own, and the events of your real shot's replay are the ones that were judged.
 - A clause is settled as soon as anything that it names has been done, and then stays that way.
 - A counter-offer quotes the real price, is a raise, is for a new clause, makes a claim that no paid shot fits, and came true in at least one of his shots. He checks the raise and the true shot each time, and otherwise makes none.
