@@ -36,35 +36,45 @@ Stet's pages are experimental. This one has been tried only in Chromium.
 
 ## The rules that it keeps
 
-These are proved, for calls that return:
+These are proved, within the limits that follow the list.
 
-- **A claim is judged only by the ordered list of collisions, cushions and pocketings.** It's upheld exactly when every clause holds, by the same standard as his own shots. What "moves", "touches", "hits two cushions", "is pocketed" and "before" ask of that list is stated apart from the code. A shot pays the agreed price if the claim is upheld, and otherwise nothing.
-- **Adding a clause never lowers the offer,** and leaves the table and its 400 samples as they were. Each sample's events are those of its own shot on your table. Unless he has seen the claim, the offer follows the formula below, so a rarer claim never pays less, and it's nothing only for a claim that always came true. It's 100 teeth only for one that never did.
-- **He never makes a deal on a claim that a paid shot would have made true,** however it's worded. A paid shot is yours, at an earlier table this evening, whose claim was upheld. He has *seen* a claim when all its clauses are true of one such shot, and then he offers nothing. The table that's found for him to name is the earliest.
+Claims and offers:
+
+- **A claim is judged only by the ordered list of collisions, cushions and pocketings.** It's upheld exactly when every clause holds, by the same standard as his own shots. The judge is checked against a separate definition of "moves", "touches", "hits two cushions", "is pocketed" and "before".
 - **A failed claim names a clause that you said and that was false,** and it's the first such on the slip.
-- **No real shot is less than 0.2° from a rehearsal at its table,** around the circle and at any power. After a handshake, any other shot is taken. The rehearsal that's found for the page to name is the earliest that's too near.
-- **No table gets a fourth rehearsal, or one after its handshake** or once the evening is over. Until then a new shot spends one and a repeat doesn't. No move gives one back, and each table begins with none spent. That a reload or a second tab has the same game is only tested.
-- **A rehearsal changes nothing but the table's list of rehearsals,** so the offer, the verdicts and your teeth stay as they were. Taking a practice shot neither reads nor writes the save. That the other controls of practice make no move is only tested.
-- A clause's mark for a rehearsal is what the judge would say of that shot on this table. It's missing only during that rehearsal's first roll. That it doesn't come too early then is only tested.
-- He hears a clause unless the slip is full or it's there already.
-- The claim and the price can't change between the handshake and the shot, and each table gets one shot. Its round keeps the clauses, the price and the shot that gave its verdict. No move changes the evening's number, an earlier round or a purchase.
-- The evening is over exactly when you have everything back, or have shot at eight tables, or ten with the watch. While it's over there's no new deal or table, though a handshake from before the last purchase still gets its shot.
-- No control asks for a new evening in place of one that's under way, unless a question has been answered yes. Which question that was, and that only the game it named is replaced, are only tested.
-- **A link never begins the player's own evening again,** so opening it gives back no rehearsal or shot there. It begins only the evening that its number names, and the rule above covers it too. That it does begin that evening, with the same game as typing the number gives, is only tested.
-- A link is written as the address up to its query or fragment, and then only the evening's number. Each number from 1 to 9999 is read back as itself, and no other whole number names an evening. Finding the page's address and the number in it, and refusing other text, are only tested.
-- **Copying a link makes no move,** since it never uses the browser's storage, and every move does. That its button does nothing else is only tested.
-- The table, the samples, the paid shots and the offer that the views are given are the game's own, and the events of your real shot's replay are the ones that were judged.
-- A clause is settled as soon as anything that it names has been done, and then stays that way.
-- A counter-offer quotes the real price, is a raise, is for a new clause, makes a claim that no paid shot fits, and came true in at least one of his shots. He checks the raise and the true shot each time, and otherwise makes none.
+- **Adding a clause never lowers the offer,** and leaves the table and his 400 shots as they were. Those shots are played on your table.
+- **He never makes a deal on a claim that he has seen,** however it's worded, and he offers nothing for it. He has *seen* a claim if all its clauses are true of one shot that he paid you for earlier this evening. The table that he names is the earliest such.
+- Any other claim is priced by the formula below, so a rarer one never pays less. It's worth nothing only if it came true in all of his shots, and 100 teeth only if it came true in none.
+- You can add a clause while bargaining, unless the slip is full or it's there already.
+- A counter-offer adds a new clause, quotes the real price, and is never for a claim that he has seen. It's also a raise, for a claim that came true in at least one of his shots. He checks those last two each time, and otherwise makes none.
+
+Rehearsals and shots:
+
+- **No table gets a fourth rehearsal, or one after its handshake** or once the evening is over. Each table begins with three. A new shot spends one, a repeat doesn't, and no move gives one back.
+- **A rehearsal changes nothing but the table's list of rehearsals,** so the offer, the verdicts and your teeth stay as they were.
+- A clause's mark for a rehearsal is what the judge would say of that shot. It can be missing only while that rehearsal rolls for the first time.
+- **No real shot is less than 0.2° from a rehearsal at its table,** around the circle and at any power. After a handshake, any other shot is allowed. A refusal names the earliest rehearsal that's too near.
+- The claim and the price can't change between the handshake and the shot, and each table gets one shot. It pays the agreed price if the claim is upheld, and otherwise nothing.
+- The replay of your real shot has the events that were judged. A clause is settled as soon as anything that it names has happened, and the rest of the shot can't change that.
+
+The evening:
+
+- The account keeps each table's clauses, price, shot and verdict. No move changes those, the evening's number or a purchase.
 - Every tooth that you've won is in your hand or was spent. You can buy whatever you can afford, at its price, and you never owe any teeth or buy a thing twice.
-- The page starts no sound while the sound is off. Only state/sound.stet may use the browser's audio, and the function there that makes the sounds can be reached only past a check that the sound is on.
+- The evening is over exactly when you have everything back, or have shot at eight tables, or ten with the watch. There's then no new deal or table, though a handshake that you've already made still gets its shot. You can still spend your teeth, and buying the watch after the eighth shot reopens the evening.
+- "Start afresh" or a link needs a yes before it replaces an evening that's under way. It's proved that some question was answered yes. That it was the right question, about the game that's replaced, is only tested. **An evening that's over is replaced without asking, even if you still have teeth to spend.**
+- A link never begins your own evening again, and begins only the one that it names. It's proved that a link asks for no other evening. That the page then begins the one that was asked for, as if you had typed its number, is only tested.
+- A copied link is the page's plain address and the evening's number, and nothing else. Each number from 1 to 9999 names its own evening, and no other whole number names any. Finding the address and the number in it, and refusing other text, are only tested.
+- **Taking a practice shot or copying a link never touches the save.**
+- The page starts no sound while the sound is off.
 
 The proofs stop here:
 
-- They take the physics' list of events as given, and suppose that laying out a table and playing a shot return.
-- Those about the views' values and the sound rest on Stet's experimental model of a page. None says what a view draws, or which move a button makes.
-- Nothing stops a new function in state/sound.stet from using the browser's audio by itself, or one in state/session.stet from overwriting the save.
-- That each price and verdict is the true one holds for a game that was begun and played by its moves. A save that's loaded is taken at its word.
+- **They cover the game's moves, and not the page's controls.** That each button or key makes the right move and no other is only tested. So is all that the page draws and says, though the table, his shots and the offer that it works from are proved to be the game's own.
+- **They don't cover saving.** That a reload or a second tab has the same game, and so gives no second shot or fourth rehearsal, is only tested. A save that's loaded is trusted for its prices and verdicts, and new code in state/session.stet could overwrite it.
+- They take the physics' list of events as given, and say nothing of code that crashes or never finishes.
+- The proofs about the page, such as those of links, the replay and the sound, rest on Stet's experimental model of a page.
+- Only state/sound.stet may use the browser's audio, but a new function there could do so without checking that the sound is on.
 
 These are only tested:
 
@@ -73,7 +83,7 @@ These are only tested:
 - The English for each clause, explanation and remark, and that no two clauses read the same.
 - That he usually has a counter-offer, though they can run out once he has paid for many shots. That the page hands the paid shots to his counter-offers and to the quote for a draft clause.
 - That his shot replaces yours only when you ask after a failed claim, and that it makes the claim true. That practice comes only after the verdict, that the page names the shot on show, and that the verdict stands only under the real one.
-- What the page draws and says, and its controls, including on later evenings and tables, and on phones held either way up, where the table is in view while a shot rolls. A double click makes one move. While the balls roll, the slip tells only of events that have been shown. Every page test also checks that a handshake is at the price on show.
+- What the page draws and says, and its controls, including on later evenings and tables, and on phones held either way up, where the table is in view while a shot rolls. A double click makes one move. While the balls roll, the slip and a rehearsal's marks tell only of events that have been shown. Every page test also checks that a handshake is at the price on show.
 - What the question before "Start afresh" says, that Enter, Escape and a double click keep the evening, and that a yes is dropped if another tab has moved since.
 - That the link on show and on the clipboard is to the evening being played, what's said of copying it, and that a reload doesn't follow a link again. The browser that won't copy is a fake one.
 - That you're told of a save that can't be read, even when a link opens the page. A tab that had already read it plays on with its own copy.
