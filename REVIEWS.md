@@ -33,3 +33,33 @@ Each of these was tried. Most are deliberate, or are limits that README.md gives
 - The account and its notice of copying, from 320 pixels wide and on a phone held sideways.
 
 The phones were Chromium's emulation. The physics was read, but not checked against a second model.
+
+## 2027-01-09, at 2b86607
+
+No new bug was found. This review looked where the one above didn't. The bug above is still open: `?evening=7` again replaced that evening of 59 teeth without asking.
+
+**A correction to the review above.** Full storage does get a warning. From the first move that couldn't be saved, and on through table 3, the foot of the window said "Your changes couldn't be saved on this device." It said so too when `localStorage` was made to refuse all access.
+
+### For the owner to decide
+
+Each of these was seen. None breaks a rule of SPEC.md or README.md.
+
+- **An evening can still be won without hitting a ball.** The ticket on paying twice complained that "Nobody need ever hit a ball". Its rule is kept, but each extra cushion makes a new trick. On evening 1, say "white touches no ball" and "white is pocketed before white hits a cushion", and shoot at 23.0° and 2.5 lengths. At tables 2 to 4, raise that to two, three and four cushions, add that white hits one, two and three, and shoot at 83.0°, 9.0° and 36.0°. That wins 37, 61, 66 and 89 teeth, which buy everything. A search found those directions.
+- **His chalk often doesn't stop a copy.** Of 20,000 random shots at 2.5 lengths, 55% had exactly the same events when turned by the 0.2° that he asks for.
+- **"Replay" can play nothing.** At table 1 of evening 1, shoot at 75.0°, pick the only event, "White is pocketed", and press "Replay". The slider jumps to its end, and no ball moves. A second press replays the shot.
+- **Going back a release gives rehearsals back,** as README.md warns. After one move in de6d66f, a table that had two left had three. A tab of that release that was already open refused to save, and lost none.
+- **In a light high-contrast theme, the chosen one of "happens", "never happens" and "before…" can't be read.** It's dark on dark blue.
+- **R does nothing in a Russian keyboard layout,** where that key types "к". The button works.
+- **A tablet held upright gets a small table.** It's 346 pixels wide in a window of 834, and 766 in one of 800.
+
+### Tried, with no bug
+
+- The physics, against a separate model that takes small time steps. All 40,000 of his shots on 100 random tables had the same events in the same order. Of all 44 million shots on 300 more tables, each had from 1 to 24 events, with no two at one instant and no collision listed twice running.
+- 3,000 random presses, keys and reloads, in pairs of open tabs and mostly without waiting for the balls. The save's history, and both tabs' teeth, slip, chalk and caption, were checked after each.
+- 75 saves made by playing three earlier releases. Each loaded with its table and teeth, and no notice.
+- Every change of ball in both of the draft's pickers, for each thing that a ball can do. A table played by keyboard alone with Enter held, and R with Caps Lock, Ctrl, Alt and Meta.
+- Whether a double press on a button that makes no move, such as "Say goodnight", can land on one that does. It could in two places, and the second press was dropped.
+- 24 window sizes from 280 to 2560 pixels wide, with long clauses and three rehearsals. Every control could be reached, and nothing ran off the side.
+- Copying a link over plain HTTP, checked by pasting it. The build's content policy, six languages, a processor slowed six times, and a tab that's frozen or left while a shot rolls.
+
+All of the page was tried in Chromium, whose emulation gave the devices, languages, keyboard layouts and themes. Nobody listened to the sounds.
