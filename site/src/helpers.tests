@@ -51,6 +51,25 @@ pub fn after_winning(
   game
 }
 
+// Evening 1 after its eighth shot, with 59 teeth and nothing bought. It takes three of his dares at
+// the first table and one at each of the others, and every shot is at 328.6°.
+pub fn evening_of_59_teeth() -> Game {
+  var game = Game(1)
+  for table_number in 1..=8 {
+    samples = samples_for(1, table_number)
+    for _ in 0..if table_number == 1 { 3 } else { 1 } {
+      dare = dare_for(game.clauses, samples, game.paid_shots()) else panic("he had no dare")
+      game.add_clause(dare.clause)
+    }
+
+    game.shake()
+    game.shoot(Shot { angle: 3286, power: 25 })
+    game.next_table()
+  }
+
+  game
+}
+
 pub fn say(tab: BrowserTab, ball: Str, deed: Str, timing: Str = "happens") {
   tab.click("Ball: {ball}")
   tab.type("What it does", deed)
