@@ -82,6 +82,13 @@ pub type Game {
       @stage == old @stage and @rounds == old @rounds
     }
   }
+  // An evening that's begun and not won is under way for as long as any move could change it, so
+  // the player is asked before losing it.
+  claim every method {
+    if has_begun(old self) and not old @is_won() and not old @is_under_way() {
+      identical(self, old self)
+    }
+  }
   // No move makes a deal on a claim that a shot he has already paid for would have made true.
   claim every method {
     if old @stage is not :aiming(_) and @stage is :aiming(_) { not is_old_trick(self) }
@@ -92,6 +99,11 @@ pub type Game {
   }
 
 pub Game is Json
+
+// Whether the player has rehearsed, shaken or shot.
+spec fn has_begun(game: Game) -> Bool {
+  game.rehearsals.size > 0 or game.stage is :aiming(_) or game.rounds.size > 0
+}
 
 // Every price is the full one on its own table, and every verdict is the judge's on the shot that
 // was kept. This isn't one of the type's claims, since loading a save would then replay 4,000
@@ -171,8 +183,7 @@ pub fn Game.is_over(self) -> Bool {
 
 // Whether beginning another evening would lose something that the player has to be asked about.
 pub fn Game.is_under_way(self) -> Bool {
-  spec has_begun = @rounds.size > 0 or @stage is :aiming(_) or @rehearsals.size > 0
-  claim result == (not @is_over() and has_begun)
+  claim result == (not @is_over() and has_begun(self))
 
   not @is_over() and (@table_number > 1 or @stage != :bargaining or not @rehearsals.is_empty())
 }
