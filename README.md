@@ -15,7 +15,7 @@ The line under the table says which shot is on show, with its direction and powe
 
 The game is saved in the browser. If the save can't be read, the page begins evening 1, or a link's evening, and says so, until you dismiss that or make a move.
 
-Evenings are numbered, and the same number gives a friend the same tables. "Start afresh" asks first if the evening is under way, which means that it isn't over and has had a rehearsal, a handshake or a shot. The question opens on "Keep it", so to lose the evening you have to click "Lose it" or move the focus there.
+Evenings are numbered, and the same number gives a friend the same tables. "Start afresh" asks first if the evening is under way, which means that it has had a rehearsal, a handshake or a shot, and either isn't over or has teeth enough for something that he still has. Once everything is back, or the tables have run out and nothing is affordable, it begins at once. The question opens on "Keep it", so to lose the evening you have to click "Lose it" or move the focus there.
 
 "Copy a link", in the evening's account, copies the page's own address, ending in `?evening=7` while you're playing evening 7. The page says whether the browser copied it, and the account shows the link too. It carries only the number, so a friend who opens it gets your tables and nothing of your game. If its number isn't a whole number from 1 to 9999, the page opens as it would at its plain address, and says that the link names no evening. Anything else after the question mark is ignored.
 
@@ -62,7 +62,7 @@ The evening:
 - The account keeps each table's clauses, price, shot and verdict. No move changes those, the evening's number or a purchase.
 - Every tooth that you've won is in your hand or was spent. You can buy whatever you can afford, at its price, and you never owe any teeth or buy a thing twice.
 - The evening is over exactly when you have everything back, or have shot at eight tables, or ten with the watch. There's then no new deal or table, though a handshake that you've already made still gets its shot. You can still spend your teeth, and buying the watch after the eighth shot reopens the evening.
-- "Start afresh" or a link needs a yes before it replaces an evening that's under way. It's proved that some question was answered yes. That it was the right question, about the game that's replaced, is only tested. **An evening that's over is replaced without asking, even if you still have teeth to spend.**
+- "Start afresh" or a link needs a yes before it replaces an evening that's under way. **An evening that you've begun and haven't won is under way for as long as any move could change it,** even a purchase after the last table. It's proved that some question was answered yes. That it was the right question, about the game that's replaced, is only tested.
 - A link never begins your own evening again, and begins only the one that it names. It's proved that a link asks for no other evening. That the page then begins the one that was asked for, as if you had typed its number, is only tested.
 - A copied link is the page's plain address and the evening's number, and nothing else. Each number from 1 to 9999 names its own evening, and no other whole number names any. Finding the address and the number in it, and refusing other text, are only tested.
 - **Taking a practice shot or copying a link never touches the save.**

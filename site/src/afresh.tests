@@ -1,8 +1,7 @@
 // An evening that's under way is lost only if the player agrees to that.
 import json
 import test_tabs { BrowserTab, css, wait }
-import ./helpers { after_winning, open_saved }
-import ./rules/belongings { Belonging }
+import ./helpers { after_winning, finished_games, open_saved }
 import ./rules/clauses { Clause, Feat }
 import ./rules/game { Game }
 import ./rules/shot { Shot }
@@ -64,12 +63,8 @@ test "it asks after a rehearsal, and not after only turning the cue" {
   expect tab.is_visible("Evening 7") != has_rehearsed
 }
 
-test "an evening that's over is replaced at once" {
-  var game = after_winning(each(6, 8))
-  if not game.is_over() {
-    for thing in Belonging.all { game.buy(thing) }
-  }
-
+test "an evening that's over, with nothing more to buy, is replaced at once" {
+  game = finished_games()[each(0, 1)]
   tab = open_saved(game)
   if not game.is_won() { tab.click("Say goodnight") }
   tab.type(number_field, "7")

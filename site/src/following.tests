@@ -2,9 +2,9 @@
 import json
 import test_tabs { BrowserTab, css, open_blank_tab, role, wait }
 import ./helpers {
-  after_rehearsing, after_winning, open_game, open_saved, rehearse, say, shoot, turn_to,
+  after_rehearsing, after_winning, finished_games, open_game, open_saved, rehearse, say, shoot,
+  turn_to,
 }
-import ./rules/belongings { Belonging }
 import ./rules/clauses { Clause, Feat }
 import ./rules/game { Game }
 
@@ -19,19 +19,13 @@ fn is_refused(tab: BrowserTab) -> Bool {
   tab.count(css(".toast"), showing: "That link names no evening.") == 1
 }
 
-// Evening 1 at each point where it's under way: a rehearsal, a handshake and a later table.
+// Evening 1 at each point where it's under way: a rehearsal, a handshake, a later table, and teeth
+// to spend after the last.
 fn games_under_way() -> List<Game> {
   var shaken = Game(1)
   shaken.add_clause(Clause.happens(Feat { ball: :white, deed: :drops }))
   shaken.shake()
-  [after_rehearsing([0]), shaken, after_winning(1)]
-}
-
-// Evening 1 with its tables run out, and with everything bought back.
-fn games_that_are_over() -> List<Game> {
-  var won = after_winning(6)
-  for thing in Belonging.all { won.buy(thing) }
-  [after_winning(8), won]
+  [after_rehearsing([0]), shaken, after_winning(1), after_winning(8)]
 }
 
 test "a link opens its evening at the first table, ready to play" {
@@ -92,7 +86,7 @@ test "a link that names no evening keeps the saved one, even if it isn't under w
 }
 
 test "a link asks before losing an evening that's under way, and Enter or Escape keeps it" {
-  game = games_under_way()[each(0..3)]
+  game = games_under_way()[each(0..4)]
   tab = open_saved(game, at: "/?evening=7")
   expect question(tab) == [
     "Lose evening 1?",
@@ -120,8 +114,8 @@ test "a yes to a link is dropped if another tab has played on meanwhile" {
   expect second.is_visible("Evening 1") and is_saved(second, after_rehearsing([0, 10]))
 }
 
-test "a link replaces at once an evening that hasn't begun or is over, and shows the table" {
-  game = ([Game(52)] + games_that_are_over())[each(0..3)]
+test "a link replaces at once an evening that hasn't begun or is finished, and shows the table" {
+  game = ([Game(52)] + finished_games())[each(0..3)]
   tab = open_saved(game, at: "/?evening=7")
   expect tab.is_visible("Evening 7") and is_saved(tab, Game(7))
   expect not tab.is_visible(role(:dialog)) and question(tab).is_empty()
@@ -132,7 +126,7 @@ test "a link to the evening that the player has already leaves it as it is" {
   var drafted = Game(1)
   drafted.add_clause(Clause.happens(Feat { ball: :red, deed: :drops }))
   tab = open_game()
-  for game in [drafted] + games_under_way() + games_that_are_over() {
+  for game in [drafted] + games_under_way() + finished_games() {
     tab.store(:local, "game", json.encode(game))
     tab.visit("/?evening=1")
     expect question(tab).is_empty() and is_saved(tab, game) and tab.address() == "/"

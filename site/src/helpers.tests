@@ -2,6 +2,7 @@
 // (552.8, 319.9), blue is at (77.6, 199.5) and green is at (440.9, 103.9).
 import json
 import test_tabs { BrowserTab, css, open_blank_tab, open_tab, wait }
+import ./rules/belongings { Belonging }
 import ./rules/clauses { Clause, all_hold }
 import ./rules/dares { dare_for }
 import ./rules/game { Evening, Game }
@@ -68,6 +69,15 @@ pub fn evening_of_59_teeth() -> Game {
   }
 
   game
+}
+
+// Evening 1 with its tables run out and nothing affordable, and with everything bought back.
+pub fn finished_games() -> List<Game> {
+  var spent = evening_of_59_teeth()
+  for thing in [Belonging.compass, Belonging.boot] { spent.buy(thing) }
+  var won = after_winning(6)
+  for thing in Belonging.all { won.buy(thing) }
+  [spent, won]
 }
 
 pub fn say(tab: BrowserTab, ball: Str, deed: Str, timing: Str = "happens") {

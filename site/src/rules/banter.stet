@@ -1,5 +1,4 @@
 // What the crocodile says.
-import ./belongings { Belonging }
 import ./game { Game, Round }
 import ./samples { sample_count }
 import ./wording { clause_text, teeth_text }
@@ -76,7 +75,7 @@ pub fn farewell(game: Game) -> Text {
     return "An honest person, of all the luck. I shall be on soup for a month."
   }
 
-  if Belonging.all.any(thing => game.can_buy(thing)) {
+  if game.can_buy_anything() {
     return "You still have teeth to spend. I mention it only because I was well brought up."
   }
 

@@ -1,6 +1,7 @@
 import ./clauses { all_hold }
 import ./dares { dare_for }
 import ./samples { samples_for }
+import ./belongings
 
 // Wins each of the eight tables with two of his dares, by copying one of his shots.
 fn after_eight_wins() -> Game {
@@ -31,6 +32,9 @@ test "his farewell depends on the house key, once the teeth are spent" {
   expect farewell(game).starts_with("You still have teeth to spend.")
   has_key = each(true, false)
   if has_key { game.buy(:house_key) }
-  for thing in [Belonging.spectacles, :watch, :compass, :notebook, :boot] { game.buy(thing) }
+  for thing in [belongings.Belonging.spectacles, :watch, :compass, :notebook, :boot] {
+    game.buy(thing)
+  }
+
   expect farewell(game).starts_with(if has_key { "Run along home." } else { "No house key?" })
 }

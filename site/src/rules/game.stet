@@ -166,6 +166,7 @@ pub fn Game.has(self, thing: Belonging) -> Bool { @returned.has(thing) }
 pub fn Game.is_last_table(self) -> Bool { @table_number == @table_count() }
 pub fn Game.has_room(self) -> Bool { @stage == :bargaining and @clauses.size < @clause_limit() }
 pub fn Game.can_buy(self, thing: Belonging) -> Bool { not @has(thing) and thing.ransom <= @teeth }
+pub fn Game.can_buy_anything(self) -> Bool { Belonging.all.any(thing => @can_buy(thing)) }
 
 pub fn Game.is_won(self) -> Bool {
   claim result == every thing: Belonging { @returned.has(thing) }
@@ -183,9 +184,11 @@ pub fn Game.is_over(self) -> Bool {
 
 // Whether beginning another evening would lose something that the player has to be asked about.
 pub fn Game.is_under_way(self) -> Bool {
-  claim result == (not @is_over() and has_begun(self))
+  spec can_spend = any thing: Belonging { not @returned.has(thing) and thing.ransom <= @teeth }
+  claim result == (has_begun(self) and (not @is_over() or can_spend))
 
-  not @is_over() and (@table_number > 1 or @stage != :bargaining or not @rehearsals.is_empty())
+  if @is_over() { return @can_buy_anything() }
+  @table_number > 1 or @stage != :bargaining or not @rehearsals.is_empty()
 }
 
 pub fn Game.rehearsals_left(self) -> Size {

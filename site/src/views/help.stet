@@ -69,8 +69,11 @@ view SmallPrint() {
     <li>"There are no fouls. You may pocket white, and even say so."</li>
     <li>
       "To give a friend the same tables, open the evening’s account with the “Evening” button, and "
-      "press “Copy a link”. It carries only the evening’s number. A link asks before it replaces "
-      "an evening that’s under way."
+      "press “Copy a link”. It carries only the evening’s number."
+    </li>
+    <li>
+      "A link or “Start afresh” asks before it replaces an evening that’s under way. Yours still "
+      "is after the last table, for as long as you can afford anything that he has."
     </li>
   </ul>
 }
