@@ -22,6 +22,7 @@ Evenings are numbered, and the same number gives a friend the same tables. "Star
     stet run --watch    # serves the page, and prints its address
     stet test
     stet prove
+    stet build          # writes the site, which works at the top of a site or in any folder
 
 Stet's pages are experimental. This one has been tried only in Chromium.
 
@@ -86,6 +87,7 @@ These are only tested:
 - What the page draws and says, and its controls, including on later evenings and tables, and on phones held either way up, where the table is in view while a shot rolls. A double click makes one move. While the balls roll, the slip and a rehearsal's marks tell only of events that have been shown. Every page test also checks that a handshake is at the price on show.
 - What the question before "Start afresh" says, that Enter, Escape and a double click keep the evening, and that a yes is dropped if another tab has moved since.
 - That the link on show and on the clipboard is to the evening being played, what's said of copying it, and that a reload doesn't follow a link again. The browser that won't copy is a fake one.
+- That one build loads with its icon, follows a link and copies one, both at the top of a site and in folders. test/folders.mjs serves it to Chromium, as part of `stet test --scripts`.
 - That you're told of a save that can't be read, even when a link opens the page. A tab that had already read it plays on with its own copy.
 - Saving, including that an old save still loads and keeps its handshake, even one that he would now refuse, and that a reload or a second tab gives no second shot or fourth rehearsal. If a tab has missed another's moves, a press there brings it up to date and does nothing else. A browser that won't save loses the game at a reload, and starting an evening afresh gives its tables and their rehearsals again.
 

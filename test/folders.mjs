@@ -1,6 +1,6 @@
 #!/usr/bin/env node
 // Serves the built site at the top of one site and in folders of others, and follows a link to each
-// in Chromium. A page test can't do this, since its tab is served the page at every address.
+// in Chromium. A page test can't do this, since its tab is only served the site at the top.
 import assert from "node:assert/strict";
 import { spawn } from "node:child_process";
 import { once } from "node:events";
@@ -34,7 +34,7 @@ const profile = await mkdtemp(join(tmpdir(), "folders-"));
 const chromium = spawn(
   process.env.CHROME_PATH ?? "chromium",
   ["--headless", "--no-sandbox", "--remote-debugging-pipe", `--user-data-dir=${profile}`],
-  { stdio: ["ignore", "ignore", "ignore", "pipe", "pipe"], timeout: 120_000 },
+  { stdio: ["ignore", "ignore", "ignore", "pipe", "pipe"], timeout: 300_000 },
 );
 const exited = once(chromium, "exit");
 
@@ -75,11 +75,32 @@ async function open(url) {
       .find((it) => (it.ariaLabel ?? it.innerText.trim()) == "${label}").click()`);
   };
 
+  const fill = (selector, value) =>
+    run(`{
+      const field = document.querySelector("${selector}");
+      const option = [...(field.options ?? [])].find((it) => it.text == "${value}");
+      field.value = option?.value ?? "${value}";
+      for (const type of ["input", "change"]) field.dispatchEvent(new Event(type, { bubbles: true }));
+    }`);
+
+  const load = async (step) => {
+    await run(`window.is_stale = true; ${step}`);
+    await expect("!window.is_stale");
+  };
+
   const shows = (text) => expect(`document.body.innerText.includes("${text}")`);
-  return { run, expect, click, shows };
+  return { run, expect, click, fill, load, shows };
 }
 
-async function follow_link(folder, file = "") {
+async function copy_link(tab, evening) {
+  await tab.shows(`Evening ${evening}`);
+  await tab.click(`Evening ${evening}`);
+  await tab.click("Copy a link");
+  await tab.shows("The link was copied.");
+  return tab.run("navigator.clipboard.readText()");
+}
+
+async function play_in(folder, { file = "", query = "?from=chat&evening=7", left = "" } = {}) {
   const { origin, missed } = await serve(folder);
   const plain = origin + folder + file;
   await send("Browser.grantPermissions", {
@@ -87,35 +108,44 @@ async function follow_link(folder, file = "") {
     permissions: ["clipboardReadWrite", "clipboardSanitizedWrite"],
   });
 
-  const tab = await open(`${plain}?evening=7`);
+  // The link opens its evening, with the icon, and then leaves the address.
+  const tab = await open(plain + query);
   await tab.shows("Evening 7");
-  await tab.expect(`location.href == "${plain}"`);
+  await tab.expect(`location.href == "${plain}${left}"`);
   await tab.expect(`Object.assign(new Image(), { src: document.querySelector("[rel=icon]").href })
     .decode().then(() => true)`);
 
-  await tab.run("window.is_stale = true; location.reload()");
-  await tab.expect("!window.is_stale");
+  await tab.load("location.reload()");
   await tab.shows("Evening 7");
   await tab.click("Ball: white");
-  await tab.run(`{
-    const deeds = document.querySelector("select");
-    deeds.selectedIndex = [...deeds.options].findIndex((it) => it.text == "is pocketed");
-    for (const type of ["input", "change"]) deeds.dispatchEvent(new Event(type, { bubbles: true }));
-  }`);
+  await tab.fill("select", "is pocketed");
   await tab.click("Add");
   await tab.shows("True in 67 of his 400 shots\\n9 teeth");
+  assert.equal(await copy_link(tab, 7), `${plain}?evening=7`);
 
-  await tab.click("Evening 7");
-  await tab.click("Copy a link");
-  await tab.shows("The link was copied.");
-  assert.equal(await tab.run("navigator.clipboard.readText()"), `${plain}?evening=7`);
+  // After starting afresh, a reload doesn't go back to the link's evening.
+  await tab.fill("dialog input", "52");
+  await tab.click("Start afresh");
+  await tab.load("location.reload()");
+  await tab.shows("Evening 52");
+
+  // A copied link keeps the page's path, and drops the rest of its address.
+  for (const rest of ["?from=chat#top", "?from=chat&evening=52"]) {
+    await tab.load(`location.assign("${plain}${rest}")`);
+    assert.equal(await copy_link(tab, 52), `${plain}?evening=52`);
+  }
+
   assert.deepEqual(missed, []);
 }
 
 try {
-  await follow_link("/");
-  await follow_link("/games/crocodile/");
-  await follow_link("/my%20games/v1.2/", "index.html");
+  await play_in("/", { query: "?evening=7" });
+  await play_in("/games/crocodile/", { query: "?evening=7" });
+  await play_in("/games/my%20crocodile/");
+  await play_in("/games/", { file: "index.html" });
+
+  // A path that begins with two slashes only has its query emptied.
+  await play_in("//", { left: "?" });
 } finally {
   send("Browser.close");
   await exited;

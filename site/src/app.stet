@@ -1,4 +1,5 @@
 import icons { Icon }
+import site
 import widgets/dialog
 import ./rules/game { Game }
 import ./rules/links
@@ -19,6 +20,9 @@ import ./views/shelf { Shelf }
 import ./views/slip { Slip }
 import ./views/speech { Speech }
 import ./views/tally { Tally }
+
+// The page finds its files beside itself, so one build works in any folder of a site.
+const config = site.Config { base: "./" }
 
 with Copier = BrowserCopier {}
 

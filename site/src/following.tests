@@ -144,8 +144,8 @@ test "neither a reload nor the link in a second tab gives a rehearsal back" {
 }
 
 test "after starting afresh, a reload doesn't go back to the link's evening" {
-  // The last path comes to two slashes.
-  tab = open_game(at: "{each("/", "/games/", "/.//")}?from=chat&evening=7")
+  // test/folders.mjs tries this in folders, where a test's tab can't load the page.
+  tab = open_game(at: "{each("/", "/index.html")}?from=chat&evening=7")
   tab.click("Evening 7")
   tab.type("Number of the next evening", "52")
   tab.click("Start afresh")

@@ -48,7 +48,8 @@ test "the link is to the evening being played, and gives a friend nothing else" 
 }
 
 test "the link keeps the page's path, and drops the rest of its address" {
-  path = each("/", "/games/my%20crocodile/", "/games/index.html")
+  // test/folders.mjs tries this in folders, where a test's tab can't load the page.
+  path = each("/", "/my%20crocodile", "/index.html")
   tab = open_saved(Game(52), at: "{path}{each("?from=chat#top", "?from=chat&evening=52")}")
   tab.click("Evening 52")
   tab.click("Copy a link")
