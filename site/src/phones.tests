@@ -110,3 +110,37 @@ test "the cue's buttons stay under the finger as a rehearsal is cleared away" {
   wait(1s)
   expect tab.bounding_box(css(".direction")) == before
 }
+
+fn table_width(tab: BrowserTab) -> F64 { tab.bounding_box(css("#billiards")).width }
+
+test "a tablet that's held upright gets a large table, which is in view while a shot rolls" {
+  set_time_limit(120s)
+  (width, height, least) = each((834, 1194, 626.0), (912, 1368, 684.0), (1024, 1366, 768.0))
+  tab = open_phone(width, height)
+  expect table_width(tab) >= least
+
+  presses = [
+    "How to play", "Understood", "before…", "Add", "Say it", "Rehearse", "Replay", "Back to aiming",
+    "Shake on it", "+1°", "Shoot", "Replay", "Practice", "Practice shot", "Next table", "Evening 1",
+  ]
+
+  for control in presses {
+    tab.tap(control)
+    wait(1s)
+    if control is "Rehearse" | "Replay" | "Shoot" | "Practice shot" {
+      expect tab.count(css(".trails")) == 1 and is_in_sight(tab, css(".on-show"), height)
+      wait(5s)
+    }
+
+    expect not tab.overflows_horizontally(css("html, .paper, .controls, .speech, .shelf"))
+  }
+}
+
+test "a phone, a square window and a wide one keep their tables" {
+  tab = open_phone(390, 844)
+  expect table_width(tab).round() == 371.0
+  for (width, height, kept) in [(820, 1180, 801.0), (900, 900, 412.0), (1280, 800, 701.0)] {
+    tab.resize(width, height)
+    expect table_width(tab).round() == kept
+  }
+}
