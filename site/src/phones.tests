@@ -144,3 +144,23 @@ test "a phone, a square window and a wide one keep their tables" {
     expect table_width(tab).round() == kept
   }
 }
+
+test "any upright window up to 1024 pixels gives the table three quarters, and shows a shot" {
+  set_time_limit(120s)
+  tab = open_phone(280, 600)
+  tab.tap("Rehearse")
+  wait(6s)
+  for width in 280..=1024 by 62 {
+    for height in [width + 1, width * 4 / 3, width * 2] {
+      tab.resize(width, height)
+      expect table_width(tab) >= 0.75 * F64(width)
+      expect not tab.overflows_horizontally(css("html"))
+
+      tab.type("Moment of the replay", "0")
+      tab.scroll_by(css("#billiards"), 0.0, -3000.0)
+      tab.tap("Replay")
+      wait(200ms)
+      expect tab.is_visible("Pause") and is_in_sight(tab, css(".on-show"), height)
+    }
+  }
+}
