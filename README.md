@@ -84,7 +84,7 @@ These are only tested:
 - The English for each clause, explanation and remark, and that no two clauses read the same.
 - That he usually has a counter-offer, though they can run out once he has paid for many shots. That the page hands the paid shots to his counter-offers and to the quote for a draft clause.
 - That his shot replaces yours only when you ask after a failed claim, and that it makes the claim true. That practice comes only after the verdict, that the page names the shot on show, and that the verdict stands only under the real one.
-- What the page draws and says, and its controls, including on later evenings and tables, and on phones held either way up, where the table is in view while a shot rolls. A double click makes one move. While the balls roll, the slip and a rehearsal's marks tell only of events that have been shown. Every page test also checks that a handshake is at the price on show.
+- What the page draws and says, and its controls, including on later evenings and tables, and on phones held either way up, where the table is in view while a shot rolls. It is too in upright windows up to 1024 pixels across, where it takes at least three quarters of the width. A double click makes one move. While the balls roll, the slip and a rehearsal's marks tell only of events that have been shown. Every page test also checks that a handshake is at the price on show.
 - What the question before "Start afresh" says, that Enter, Escape and a double click keep the evening, and that a yes is dropped if another tab has moved since.
 - That the link on show and on the clipboard is to the evening being played, what's said of copying it, and that a reload doesn't follow a link again. The browser that won't copy is a fake one.
 - That one build loads with its icon, follows a link and copies one, both at the top of a site and in folders. test/folders.mjs serves it to Chromium, as part of `stet test --scripts`.

@@ -72,8 +72,8 @@ dialog.paper { width: 38rem; max-width: calc(100vw - 1rem); }
 
 @keyframes pop { from { scale: 1.35; } }
 
-/* A narrow screen has one column, and the table stays in sight while the slip scrolls under it. */
-@media (max-width: 52rem) and (orientation: portrait), (max-width: 35rem) {
+/* A narrow screen or an upright tablet has one column, and the table stays in sight while the slip scrolls under it. */
+@media (max-width: 52rem) and (orientation: portrait), (max-width: 1024px) and (aspect-ratio < 1), (max-width: 35rem) {
   .page { display: flex; flex-direction: column; align-items: stretch; gap: 0; padding: 0.6rem; }
   .page > header { flex-wrap: wrap; justify-content: center; margin-bottom: 0.5rem; }
   .page > header h1 { width: 100%; text-align: center; }
@@ -84,7 +84,7 @@ dialog.paper { width: 38rem; max-width: calc(100vw - 1rem); }
   .shelf { order: 2; }
 }
 
-@media (max-width: 52rem) and (orientation: portrait) {
+@media (max-width: 52rem) and (orientation: portrait), (max-width: 1024px) and (aspect-ratio < 1) {
   :root { --stuck: calc(56vw + 1.7rem); scroll-padding-top: var(--stuck); }
   .on-show { position: sticky; top: 0; z-index: 1; background: var(--night); }
   /* That padding keeps other things from behind the table, and isn't for the table itself. */

@@ -34,7 +34,7 @@
 .dare strong { color: var(--gold); white-space: nowrap; }
 .dare button { background: var(--gold); color: var(--night); font-weight: bold; }
 
-@media (max-width: 52rem) and (orientation: portrait), (max-width: 35rem) {
+@media (max-width: 52rem) and (orientation: portrait), (max-width: 1024px) and (aspect-ratio < 1), (max-width: 35rem) {
   .speech { min-height: 6rem; margin-bottom: 0.4rem; }
   .speech::before { inset: auto 2rem -11px auto; rotate: -45deg; }
   .remark, .remark:only-child { font-size: 1rem; }
