@@ -1,0 +1,73 @@
+// A yes loses only the evening that was asked about, and if it loses nothing, the page says why.
+import test_tabs { BrowserTab, css, wait }
+import ./helpers { after_rehearsing, open_game, open_saved, rehearse, say }
+
+with test_tabs
+
+const news = "Your evening was kept because it changed in another tab, so evening 7 wasn’t begun."
+
+fn notices(tab: BrowserTab) -> List<Text> {
+  tab.texts(css(".toast")).map(text => text.cut_text(" Play on").0)
+}
+
+// Opens a tab that's asking whether to lose evening 1 for evening 7.
+fn open_question(is_linked: Bool) -> BrowserTab {
+  if is_linked { return open_game(at: "/?evening=7") }
+  tab = open_game()
+  tab.click("Evening 1")
+  tab.type("Number of the next evening", "7")
+  tab.click("Start afresh")
+  tab
+}
+
+// Two tabs, after the second has said yes to losing an evening that the first had changed.
+fn after_late_yes() -> (BrowserTab, BrowserTab) {
+  first = open_saved(after_rehearsing([0]))
+  second = open_question(true)
+  first.click("Add")
+  second.click("Lose it")
+  (first, second)
+}
+
+test "a yes that comes after another tab's move is told why it did nothing, and a no isn't" {
+  set_time_limit(120s)
+  first = open_game()
+  rehearse(first, 0)
+  second = open_question(each(true, false))
+  say(first, "red", "moves")
+  answer = each("Lose it", "Keep it")
+  second.click(answer)
+  for tab in [first, second] {
+    expect tab.is_visible("Evening 1") and tab.is_visible("2 rehearsals left")
+    expect tab.count(css(".clauses li")) == 1 and tab.is_visible("Remove: red moves")
+  }
+
+  expect notices(second) == if answer == "Lose it" { [news] } else { [] }
+  expect notices(first).is_empty()
+}
+
+test "the notice outlasts a wait, a draft, a turn of the cue, a replay and a reload" {
+  (_, tab) = after_late_yes()
+  wait(10m)
+  for control in ["never happens", "+1°", "Replay rehearsal 1: 0.0°, 2.5 lengths"] {
+    tab.click(control)
+  }
+
+  expect notices(tab) == [news]
+  tab.reload()
+  expect notices(tab) == [news]
+}
+
+test "the notice goes for good once it's dismissed, or the player makes a move in either tab" {
+  set_time_limit(120s)
+  (first, second) = after_late_yes()
+  expect notices(second) == [news]
+  (tab, control) =
+    each((second, "Dismiss"), (second, "Play on"), (second, "Shake on it"), (first, "Shake on it"))
+
+  tab.click(control)
+  wait(1s)
+  expect notices(second).is_empty()
+  second.reload()
+  expect notices(second).is_empty()
+}
