@@ -1,6 +1,11 @@
 // A yes loses only the evening that was asked about, and if it loses nothing, the page says why.
+import json
 import test_tabs { BrowserTab, css, wait }
-import ./helpers { after_rehearsing, open_game, open_saved, rehearse, say }
+import ./helpers {
+  after_rehearsing, after_winning, evening_of_59_teeth, finished_games, open_game, open_saved,
+  rehearse, say,
+}
+import ./rules/game { Game }
 
 with test_tabs
 
@@ -70,4 +75,24 @@ test "the notice goes for good once it's dismissed, or the player makes a move i
   expect notices(second).is_empty()
   second.reload()
   expect notices(second).is_empty()
+}
+
+test "whatever another tab has done, a yes loses just the game that it was about, or says why not" {
+  set_time_limit(120s)
+  asked = evening_of_59_teeth()
+  (is_linked, is_heard) = (each(true, false), each(true, false))
+  first = open_saved(asked)
+  for newest in [asked, after_winning(1), Game(1), Game(7), Game(52)] + finished_games() {
+    first.store(:local, "game", json.encode(asked))
+    tab = open_question(is_linked)
+    tab.store(:local, "game", json.encode(newest), is_heard: is_heard)
+    tab.click("Lose it")
+    wait(1s)
+
+    // It would be odd to say that evening 7 wasn't begun while the page is showing it.
+    told = if newest.evening == 7 { news.replace("begun", "begun again") } else { news }
+    expect tab.stored(:local, "game") == json.encode(if newest == asked { Game(7) } else { newest })
+    expect notices(tab) == if newest == asked { [] } else { [told] }
+    tab.close()
+  }
 }
