@@ -13,6 +13,7 @@ import ./views/billiards { Billiards }
 import ./views/caption { Caption }
 import ./views/crocodile { Crocodile }
 import ./views/help { Help }
+import ./views/kept_evening { KeptEvening }
 import ./views/lost_save { LostSave }
 import ./views/reckoning { Reckoning }
 import ./views/rehearsals { RehearsalRecord }
@@ -29,6 +30,11 @@ with Copier = BrowserCopier {}
 // No control, even one that's added later, replaces an evening that's under way without a yes.
 claim before session.begin(_, replaced) {
   not replaced.is_under_way() or dialog.confirm returned true
+}
+
+// Only a yes that began nothing is told so.
+claim before session.tell_not_begun(number) {
+  dialog.confirm returned true and session.begin(number, _) returned false
 }
 
 // A new evening is the one that was typed, or the one that a link names. A link never begins the
@@ -69,6 +75,7 @@ view Page() {
     <div class="dealings"><Speech/><Slip/><RehearsalRecord/></div>
     <Reckoning/>
     <LostSave/>
+    <KeptEvening/>
     <Arrival/>
     <dialog.ConfirmDialog/>
   </main>

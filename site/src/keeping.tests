@@ -86,6 +86,9 @@ test "whatever another tab has done, a yes loses just the game that it was about
     first.store(:local, "game", json.encode(asked))
     tab = open_question(is_linked)
     tab.store(:local, "game", json.encode(newest), is_heard: is_heard)
+
+    // Hearing of a win opens the evening's account, over a link's question.
+    if is_linked and is_heard and newest.is_won() { tab.click("Back to the table") }
     tab.click("Lose it")
     wait(1s)
 

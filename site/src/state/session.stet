@@ -1,5 +1,5 @@
 // The evening that's being played. It's saved at every move, so a reload never gives a second shot.
-import json
+import json { Json }
 import storage
 import ../rules/belongings { Belonging }
 import ../rules/clauses { Clause }
@@ -21,6 +21,22 @@ live lost_under_link = storage.slot("lost_under_link", false)
 // A new game stands in for a save that couldn't be read, and no move has been made in it. A tab
 // that had read the save before it was damaged still has its own game.
 pub live is_save_lost = (@saved.is_unreadable and @saved.found is none) or @lost_under_link.value
+
+data DroppedYes { not_begun: Evening, kept: Game }
+DroppedYes is Json
+
+// A yes in this tab that began nothing. It's saved so that its notice outlasts a reload.
+live dropped_yes =
+  storage.slot<DroppedYes?>("dropped_yes", none, area: :session, shows_notice: false)
+
+pub live not_begun = @dropped_yes.value?.not_begun
+
+// A move in another tab ends that notice too.
+task forget_once_played_on {
+  run while @dropped_yes.value is some(dropped) and dropped.kept != @game
+
+  forget_not_begun()
+}
 
 // These two are named so that what follows is worked out once a table, and not at every move.
 pub live evening = @game.evening
@@ -70,6 +86,7 @@ fn make(move: pure fn(edit Game)) -> ignorable Bool {
 
   if @saved.is_unreadable { replace_unreadable_save() }
   if @lost_under_link.value { @lost_under_link.set(false) }
+  forget_not_begun()
   is_made
 }
 
@@ -87,6 +104,14 @@ pub fn accept_lost_save() {
 // A link's evening begins before the player can have read of the loss.
 pub fn keep_telling_of_loss() { @lost_under_link.set(true) }
 
+pub fn tell_not_begun(number: Evening) {
+  @dropped_yes.set(DroppedYes { not_begun: number, kept: @game })
+}
+
+pub fn forget_not_begun() {
+  if @not_begun is not none { @dropped_yes.set(none) }
+}
+
 pub fn add_clause(clause: Clause) { make(it => it.add_clause(clause)) }
 pub fn remove_clause(clause: Clause) { make(it => it.remove_clause(clause)) }
 pub fn rehearse(shot: Shot) -> Bool { make(it => it.rehearse(shot)) }
@@ -95,7 +120,9 @@ pub fn shoot(shot: Shot) -> Bool { make(it => it.shoot(shot)) }
 pub fn next_table() { make(it => it.next_table()) }
 pub fn buy(thing: Belonging) { make(it => it.buy(thing)) }
 
-// Another tab may have played on since the player agreed to lose this game, and then it's kept.
-pub fn begin(number: Evening, replaced: Game) {
-  make(it => if it == replaced { it = Game(number) })
+// Another tab may have played on since the player agreed to lose this game, and then it's kept,
+// and the result is false.
+pub fn begin(number: Evening, replaced: Game) -> Bool {
+  is_unchanged = @game == replaced
+  make(it => if it == replaced { it = Game(number) }) and is_unchanged
 }

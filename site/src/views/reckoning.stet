@@ -34,8 +34,10 @@ action start_afresh() {
 fn typed_evening() -> Evening? { @next_evening }
 
 pub fn begin(number: Evening, replaced: Game) {
-  if replaced.is_under_way() and not await agrees_to_lose(replaced, number) { return }
-  session.begin(number, replaced)
+  is_asked = replaced.is_under_way()
+  if is_asked and not await agrees_to_lose(replaced, number) { return }
+  is_begun = session.begin(number, replaced)
+  if is_asked and not is_begun { session.tell_not_begun(number) }
   @is_open = false
 }
 
