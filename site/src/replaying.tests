@@ -1,5 +1,6 @@
-import test_tabs { BrowserTab, css, wait }
-import ./helpers { caption, open_game, say, shake_on_mixed_claim, shoot }
+import test_tabs { BrowserTab, becomes_true, css, wait }
+import ./helpers { caption, open_game, rehearse, say, shake_on_mixed_claim, shoot, turn_to }
+import ./rules/events { Ball }
 
 with test_tabs
 
@@ -102,4 +103,41 @@ test "the page says whose shot is on show, with its direction and power" {
   expect caption(tab) == "His shot: 32.6°, 4.4 lengths"
   tab.reload()
   expect caption(tab) == "Your real shot: 1.0°, 2.5 lengths"
+}
+
+fn places(tab: BrowserTab) -> List<Text?> {
+  Ball.all.map(ball => tab.attribute(css(".ball.{ball.name}"), "transform"))
+}
+
+test "once white is in its pocket, one press of Replay rolls it there from its spot" {
+  tab = open_game()
+  spots = places(tab)
+  say(tab, "white", "is pocketed")
+  tab.click("Shake on it")
+  turn_to(tab, 750)
+  shoot(tab)
+  expect tab.texts(css(".events li")) == ["1 White is pocketed"]
+  if each(true, false) {
+    tab.click("1 White is pocketed")
+  } else {
+    tab.type("Moment of the replay", "100")
+  }
+
+  tab.click("Replay")
+  expect places(tab) == spots and tab.is_visible("Pause")
+  expect becomes_true(1s, () => places(tab) != spots) and tab.count(css(".white.pocketed")) == 0
+  wait(8s)
+  expect tab.count(css(".white.pocketed")) == 1 and tab.is_visible("Replay")
+}
+
+test "Replay plays on from an event that leaves a ball rolling" {
+  tab = open_game()
+  rehearse(tab, 382)
+  listed = tab.texts(css(".events li"))
+  expect listed.size == 7
+  tab.click(listed[2])
+  picked = places(tab)
+  tab.click("Replay")
+  expect places(tab) == picked
+  expect becomes_true(1s, () => places(tab) != picked) and tab.count(css(".event-number")) >= 3
 }
