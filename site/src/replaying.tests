@@ -141,3 +141,46 @@ test "Replay plays on from an event that leaves a ball rolling" {
   expect places(tab) == picked
   expect becomes_true(1s, () => places(tab) != picked) and tab.count(css(".event-number")) >= 3
 }
+
+// From each event and along the slider, Replay plays on, unless the balls are where they end up.
+fn replay_from_everywhere(tab: BrowserTab, spots: List<Text?>) {
+  wait(8s)
+  ending = places(tab)
+  events = tab.texts(css(".events li"))
+  for moment in events + ["0", "100", "199", "200"] {
+    if events.has(moment) { tab.click(moment) } else { tab.type("Moment of the replay", moment) }
+    picked = places(tab)
+    tab.click("Replay")
+    expect places(tab) == if picked == ending { spots } else { picked }
+    expect tab.is_visible("Pause")
+  }
+
+  wait(8s)
+  expect places(tab) == ending
+}
+
+test "from any moment of any kind of shot, one press of Replay sets a ball rolling" {
+  set_time_limit(120s)
+  tab = open_game()
+  spots = places(tab)
+
+  // White drops at once at 75.0°, and in his shot. In the others a ball rolls to the very end.
+  for angle in [750, 382] {
+    rehearse(tab, angle)
+    replay_from_everywhere(tab, spots)
+  }
+
+  say(tab, "white", "is pocketed")
+  say(tab, "white", "touches a ball", timing: "never happens")
+  tab.click("Shake on it")
+  turn_to(tab, 0)
+  for control in ["Shoot", "Watch him make it come true"] {
+    tab.click(control)
+    replay_from_everywhere(tab, spots)
+  }
+
+  tab.click("Practice")
+  turn_to(tab, 750)
+  tab.click("Practice shot")
+  replay_from_everywhere(tab, spots)
+}

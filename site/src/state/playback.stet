@@ -97,6 +97,9 @@ tested claim if @showing is :rehearsal(_) { session.game.stage != :judged and @s
 tested claim if @showing == :his { @his_shot is not none and not @is_first_roll }
 tested claim if @showing is :practice(_) { session.game.stage == :judged and not @is_first_roll }
 
+// However a shot was set playing, it has a ball to roll.
+tested claim if @is_playing { @replay?.is_rolling_at(@progress) == true }
+
 // Whether the clause held in a rehearsal. In its first roll, only what has been shown counts.
 pub fn rehearsal_mark(clause: Clause, index: Size) -> Bool? {
   spec layout = layout_for(session.game.evening, session.game.table_number)
