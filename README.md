@@ -11,7 +11,7 @@ A crocodile has six of your things, and sells them back for teeth. You win teeth
 
 A rehearsal is spent and saved as it's struck. It pays nothing, and changes no offer. Repeating its direction and power only replays it, and so does picking it from the list, which also sets the cue to it. Unused ones don't carry over, and there are none once the evening is over. Until the handshake the guide shows one event, even with the spectacles, and the compass shows nothing.
 
-The line under the table says which shot is on show, with its direction and power: the real one, a rehearsal, practice or his.
+The line under the table says which shot is on show, with its direction and power: the real one, a rehearsal, practice or his. "Replay" plays it on from the moment on show, or from its stroke if no ball has anywhere left to roll.
 
 The game is saved in the browser. If the save can't be read, the page begins evening 1, or a link's evening, and says so, until you dismiss that or make a move.
 
@@ -86,6 +86,7 @@ These are only tested:
 - That he usually has a counter-offer, though they can run out once he has paid for many shots. That the page hands the paid shots to his counter-offers and to the quote for a draft clause.
 - That his shot replaces yours only when you ask after a failed claim, and that it makes the claim true. That practice comes only after the verdict, that the page names the shot on show, and that the verdict stands only under the real one.
 - What the page draws and says, and its controls, including on later evenings and tables, and on phones held either way up, where the table is in view while a shot rolls. It is too in upright windows up to 1024 pixels across, where it takes at least three quarters of the width. A double click makes one move. While the balls roll, the slip and a rehearsal's marks tell only of events that have been shown. Every page test also checks that a handshake is at the price on show.
+- That one press of "Replay" sets a ball rolling, from any moment of any kind of shot. Every page test also checks that a shot which is playing has a ball to roll.
 - What the question before "Start afresh" says, that Enter, Escape and a double click keep the evening, and that a yes is dropped if another tab has moved since. That you're then told why, and for how long.
 - That the link on show and on the clipboard is to the evening being played, what's said of copying it, and that a reload doesn't follow a link again. The browser that won't copy is a fake one.
 - That one build loads with its icon, follows a link and copies one, both at the top of a site and in folders. test/folders.mjs serves it to Chromium, as part of `stet test --scripts`.

@@ -123,6 +123,8 @@ test "once white is in its pocket, one press of Replay rolls it there from its s
     tab.type("Moment of the replay", "100")
   }
 
+  // The whole roll takes a fifth of a second.
+  tab.set_frame_rate(60)
   tab.click("Replay")
   expect places(tab) == spots and tab.is_visible("Pause")
   expect becomes_true(1s, () => places(tab) != spots) and tab.count(css(".white.pocketed")) == 0

@@ -81,6 +81,9 @@ pub live replay = @shot.map(taken => physics.play(session.layout, taken))
 pub live events = @replay?.events() else []
 pub live seen = @replay?.count_by(@progress) else 0
 
+// A shot can be over well before the slider's end, if every ball that moved has been pocketed.
+live is_rolling = @replay?.is_rolling_at(@progress) else false
+
 // This proves that the events on show are the ones that were judged. Nothing calls it.
 pub fn shows_the_shot_that_was_judged() -> Bool {
   claim result
@@ -98,7 +101,7 @@ tested claim if @showing == :his { @his_shot is not none and not @is_first_roll 
 tested claim if @showing is :practice(_) { session.game.stage == :judged and not @is_first_roll }
 
 // However a shot was set playing, it has a ball to roll.
-tested claim if @is_playing { @replay?.is_rolling_at(@progress) == true }
+tested claim if @is_playing { @is_rolling }
 
 // Whether the clause held in a rehearsal. In its first roll, only what has been shown counts.
 pub fn rehearsal_mark(clause: Clause, index: Size) -> Bool? {
@@ -164,7 +167,7 @@ fn show(next: Showing) {
 }
 
 pub fn play_or_pause() {
-  if @progress == 1.0 { @progress = 0.0 }
+  if not @is_rolling { @progress = 0.0 }
   @is_playing = not @is_playing
 }
 
@@ -185,7 +188,7 @@ task roll {
   seconds = 2.4 + 0.8 * (@shot?.lengths() else 0.0)
   var time_left = (1.0 - @progress).pow(1.0 / slowing)
   var last_frame = await Window.next_frame()
-  while @replay?.is_rolling_at(@progress) == true {
+  while @is_rolling {
     now = await Window.next_frame()
 
     // A hidden tab gets no frames, so a long gap counts as a short one.
