@@ -33,6 +33,7 @@ Stet's pages are experimental. This one has been tried only in Chromium.
 - The release before rehearsals drops them from a save that it writes, and their chalk with them.
 - A save that has been deleted, as by clearing the site's data, looks like a first visit.
 - A browser keeps one evening, so following a link gives up the one before. Going back to that by its own link starts it afresh, with its rehearsals.
+- The page looks for its files beside its address. So a folder's address needs its closing slash, which most hosts add.
 - In a browser that won't save, a reload goes back to evening 1, and not to the link's evening.
 
 ## The rules that it keeps
@@ -64,7 +65,7 @@ The evening:
 - Every tooth that you've won is in your hand or was spent. You can buy whatever you can afford, at its price, and you never owe any teeth or buy a thing twice.
 - The evening is over exactly when you have everything back, or have shot at eight tables, or ten with the watch. There's then no new deal or table, though a handshake that you've already made still gets its shot. You can still spend your teeth, and buying the watch after the eighth shot reopens the evening.
 - "Start afresh" or a link needs a yes before it replaces an evening that's under way. **An evening that you've begun and haven't won is under way for as long as any move could change it,** even a purchase after the last table. It's proved that some question was answered yes. That it was the right question, about the game that's replaced, is only tested.
-- Only a yes gets the notice that an evening was kept. That a dropped yes always gets it is only tested.
+- Only a yes raises the notice that an evening was kept. That it's raised just when the yes began nothing is only tested.
 - A link never begins your own evening again, and begins only the one that it names. It's proved that a link asks for no other evening. That the page then begins the one that was asked for, as if you had typed its number, is only tested.
 - A copied link is the page's plain address and the evening's number, and nothing else. Each number from 1 to 9999 names its own evening, and no other whole number names any. Finding the address and the number in it, and refusing other text, are only tested.
 - **Taking a practice shot or copying a link never touches the save.**
@@ -85,9 +86,9 @@ These are only tested:
 - The English for each clause, explanation and remark, and that no two clauses read the same.
 - That he usually has a counter-offer, though they can run out once he has paid for many shots. That the page hands the paid shots to his counter-offers and to the quote for a draft clause.
 - That his shot replaces yours only when you ask after a failed claim, and that it makes the claim true. That practice comes only after the verdict, that the page names the shot on show, and that the verdict stands only under the real one.
-- What the page draws and says, and its controls, including on later evenings and tables, and on phones held either way up, where the table is in view while a shot rolls. It is too in upright windows up to 1024 pixels across, where it takes at least three quarters of the width. A double click makes one move. While the balls roll, the slip and a rehearsal's marks tell only of events that have been shown. Every page test also checks that a handshake is at the price on show.
+- What the page draws and says, and its controls, including on later evenings and tables, and on phones held either way up, where the table is in view while a shot rolls. In an upright window up to 1024 pixels across, the table is in view then too, and takes at least three quarters of the width. A double click makes one move. While the balls roll, the slip and a rehearsal's marks tell only of events that have been shown. Every page test also checks that a handshake is at the price on show.
 - That one press of "Replay" sets a ball rolling, from any moment of any kind of shot. Every page test also checks that a shot which is playing has a ball to roll.
-- What the question before "Start afresh" says, that Enter, Escape and a double click keep the evening, and that a yes is dropped if another tab has moved since. That you're then told why, and for how long.
+- What the question before "Start afresh" says, that Enter, Escape and a double click keep the evening, and that a yes is dropped if another tab has moved since. That you're then told why, until you dismiss that or make a move, even after a reload.
 - That the link on show and on the clipboard is to the evening being played, what's said of copying it, and that a reload doesn't follow a link again. The browser that won't copy is a fake one.
 - That one build loads with its icon, follows a link and copies one, both at the top of a site and in folders. test/folders.mjs serves it to Chromium, as part of `stet test --scripts`.
 - That you're told of a save that can't be read, even when a link opens the page. A tab that had already read it plays on with its own copy.
