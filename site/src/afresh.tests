@@ -1,14 +1,13 @@
 // An evening that's under way is lost only if the player agrees to that.
 import json
 import test_tabs { BrowserTab, css, wait }
-import ./helpers { after_winning, finished_games, open_saved }
-import ./rules/clauses { Clause, Feat }
+import ./helpers { open_saved }
 import ./rules/game { Game }
+import ./rules/played { after_winning, finished_games, white_drops }
 import ./rules/shot { Shot }
 
 with test_tabs
 
-const white_drops = Clause.happens(Feat { ball: :white, deed: :drops })
 const number_field = "Number of the next evening"
 
 // Evening 1, after this many of the moves that win 7 teeth at its first table.

@@ -1,5 +1,6 @@
 import test_tabs { css, open_tab }
-import ./helpers { after_winning, open_saved, say }
+import ./helpers { open_saved, say }
+import ./rules/played { after_winning }
 import ./rules/samples { samples_for }
 
 with test_tabs

@@ -1,9 +1,7 @@
 // He won't pay for a copy of a rehearsal.
 import test_tabs { BrowserTab, css, wait }
-import ./helpers {
-  after_rehearsing, after_winning, open_game, open_saved, rehearse, say, shoot, turn_to,
-}
-import ./rules/clauses { Clause, Feat }
+import ./helpers { open_game, open_saved, rehearse, say, shoot, turn_to }
+import ./rules/played { after_rehearsing, after_winning, white_drops }
 
 with test_tabs
 
@@ -76,7 +74,6 @@ test "each rehearsed direction is chalked from white, and stays on the cloth" {
 }
 
 test "he explains his chalk at the first rehearsal, whatever else he has to say" {
-  white_drops = Clause.happens(Feat { ball: :white, deed: :drops })
   tab = open_saved(after_winning(1, opening: [white_drops]))
   (timing, opinion) = each(("", ""), ("never happens", " times"), ("happens", "seen that one."))
   if timing != "" { say(tab, "white", "is pocketed", timing: timing) }

@@ -1,6 +1,7 @@
 import test_tabs { css, role, wait }
-import ./helpers { after_winning, open_game, open_saved, shake_on_mixed_claim, shoot }
+import ./helpers { open_game, open_saved, shake_on_mixed_claim, shoot }
 import ./rules/belongings { Belonging }
+import ./rules/played { after_winning }
 
 with test_tabs
 

@@ -1,12 +1,9 @@
 // A link takes the player to its evening, but never costs them their own unasked.
 import json
 import test_tabs { BrowserTab, css, open_blank_tab, role, wait }
-import ./helpers {
-  after_rehearsing, after_winning, finished_games, open_game, open_saved, rehearse, say, shoot,
-  turn_to,
-}
-import ./rules/clauses { Clause, Feat }
+import ./helpers { open_game, open_saved, rehearse, say, shoot, turn_to }
 import ./rules/game { Game }
+import ./rules/played { after_rehearsing, after_winning, finished_games, red_drops, white_drops }
 
 with test_tabs
 
@@ -23,7 +20,7 @@ fn is_refused(tab: BrowserTab) -> Bool {
 // to spend after the last.
 fn games_under_way() -> List<Game> {
   var shaken = Game(1)
-  shaken.add_clause(Clause.happens(Feat { ball: :white, deed: :drops }))
+  shaken.add_clause(white_drops)
   shaken.shake()
   [after_rehearsing([0]), shaken, after_winning(1), after_winning(8)]
 }
@@ -124,7 +121,7 @@ test "a link replaces at once an evening that hasn't begun or is finished, and s
 test "a link to the evening that the player has already leaves it as it is" {
   set_time_limit(120s)
   var drafted = Game(1)
-  drafted.add_clause(Clause.happens(Feat { ball: :red, deed: :drops }))
+  drafted.add_clause(red_drops)
   tab = open_game()
   for game in [drafted] + games_under_way() + finished_games() {
     tab.store(:local, "game", json.encode(game))

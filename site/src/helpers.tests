@@ -2,12 +2,7 @@
 // (552.8, 319.9), blue is at (77.6, 199.5) and green is at (440.9, 103.9).
 import json
 import test_tabs { BrowserTab, css, open_blank_tab, open_tab, wait }
-import ./rules/belongings { Belonging }
-import ./rules/clauses { Clause, all_hold }
-import ./rules/dares { dare_for }
-import ./rules/game { Evening, Game }
-import ./rules/samples { samples_for }
-import ./rules/shot { Angle, Shot }
+import ./rules/game { Game }
 
 pub fn open_game(browser: Str = "tab", at: Str = "/") -> BrowserTab {
   tab = open_tab(at, browser: browser)
@@ -25,59 +20,6 @@ pub fn open_stored(save: Str, at: Str = "/") -> BrowserTab {
   tab.visit(at)
   tab.set_frame_rate(5)
   tab
-}
-
-// An evening, after taking all of his dares at this many tables and copying one of his shots at
-// each. Every claim begins with the clauses in `opening`.
-pub fn after_winning(
-  tables: Int,
-  evening: Evening = 1,
-  opening: [Clause] = [],
-  buys_watch: Bool = false,
-) -> Game {
-  var game = Game(evening)
-  for _ in 0..tables {
-    samples = samples_for(evening, game.table_number)
-    for clause in opening { game.add_clause(clause) }
-    while game.has_room() and dare_for(game.clauses, samples, game.paid_shots()) is some(dare) {
-      game.add_clause(dare.clause)
-    }
-
-    game.shake()
-    game.shoot(samples.filter(it => all_hold(game.clauses, it.events))[0].shot)
-    if buys_watch and game.is_last_table() { game.buy(:watch) }
-    game.next_table()
-  }
-
-  game
-}
-
-// Evening 1 after its eighth shot, with 59 teeth and nothing bought. It takes three of his dares at
-// the first table and one at each of the others, and every shot is at 328.6°.
-pub fn evening_of_59_teeth() -> Game {
-  var game = Game(1)
-  for table_number in 1..=8 {
-    samples = samples_for(1, table_number)
-    for _ in 0..if table_number == 1 { 3 } else { 1 } {
-      dare = dare_for(game.clauses, samples, game.paid_shots()) else panic("he had no dare")
-      game.add_clause(dare.clause)
-    }
-
-    game.shake()
-    game.shoot(Shot { angle: 3286, power: 25 })
-    game.next_table()
-  }
-
-  game
-}
-
-// Evening 1 with its tables run out and nothing affordable, and with everything bought back.
-pub fn finished_games() -> List<Game> {
-  var spent = evening_of_59_teeth()
-  for thing in [Belonging.compass, Belonging.boot] { spent.buy(thing) }
-  var won = after_winning(6)
-  for thing in Belonging.all { won.buy(thing) }
-  [spent, won]
 }
 
 pub fn say(tab: BrowserTab, ball: Str, deed: Str, timing: Str = "happens") {
@@ -107,13 +49,6 @@ pub fn rehearse(tab: BrowserTab, angle: Int) {
   turn_to(tab, angle)
   tab.click("Rehearse")
   wait(8s)
-}
-
-// Evening 1, after rehearsing each of these directions at 2.5 lengths.
-pub fn after_rehearsing(angles: [Angle]) -> Game {
-  var game = Game(1)
-  for angle in angles { game.rehearse(Shot { angle, power: 25 }) }
-  game
 }
 
 pub fn caption(tab: BrowserTab) -> Text { tab.texts(css(".caption"))[0] }

@@ -1,8 +1,9 @@
 // The evening's account gives a link to send to a friend.
 import json
 import test_tabs { BrowserTab, css, wait }
-import ./helpers { after_winning, open_game, open_saved, rehearse, say, shoot, turn_to }
+import ./helpers { open_game, open_saved, rehearse, say, shoot, turn_to }
 import ./rules/game { Game }
+import ./rules/played { after_winning }
 import ./state/copying { Copier }
 
 with test_tabs

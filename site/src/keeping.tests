@@ -1,11 +1,9 @@
 // A yes loses only the evening that was asked about, and if it loses nothing, the page says why.
 import json
 import test_tabs { BrowserTab, css, wait }
-import ./helpers {
-  after_rehearsing, after_winning, evening_of_59_teeth, finished_games, open_game, open_saved,
-  rehearse, say,
-}
+import ./helpers { open_game, open_saved, rehearse, say }
 import ./rules/game { Game }
+import ./rules/played { after_rehearsing, after_winning, evening_of_59_teeth, finished_games }
 
 with test_tabs
 

@@ -1,5 +1,6 @@
 import test_tabs { BrowserTab, css, open_blank_tab, wait }
-import ./helpers { after_winning, open_saved, say, shake_on_mixed_claim }
+import ./helpers { open_saved, say, shake_on_mixed_claim }
+import ./rules/played { after_winning }
 
 with test_tabs
 

@@ -1,10 +1,9 @@
 // After the verdict the player may shoot as often as they like, and none of it counts.
 import json
 import test_tabs { BrowserTab, css, wait }
-import ./helpers {
-  after_rehearsing, after_winning, caption, open_game, open_saved, say, shoot, turn_to,
-}
+import ./helpers { caption, open_game, open_saved, say, shoot, turn_to }
 import ./rules/clauses { Clause, Feat }
+import ./rules/played { after_rehearsing, after_winning }
 import ./rules/shot { Shot }
 
 with test_tabs

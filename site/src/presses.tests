@@ -1,8 +1,9 @@
 // A slip of the hand makes no move that the player didn't choose.
 import json
 import test_tabs { wait }
-import ./helpers { after_winning, open_saved }
+import ./helpers { open_saved }
 import ./rules/clauses { Clause, Feat }
+import ./rules/played { after_winning, red_drops }
 import ./rules/shot { Shot }
 
 with test_tabs
@@ -11,7 +12,7 @@ test "a double click on any button that makes a move does just what one click do
   set_time_limit(120s)
   fresh = after_winning(1)
   var said = copy fresh
-  said.add_clause(Clause.happens(Feat { ball: :red, deed: :drops }))
+  said.add_clause(red_drops)
   said.add_clause(Clause.happens(Feat { ball: :blue, deed: :drops }))
   var shaken = copy said
   shaken.shake()

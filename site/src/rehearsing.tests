@@ -1,10 +1,8 @@
 import json
 import test_tabs { BrowserTab, css, wait }
-import ./helpers {
-  after_rehearsing, after_winning, caption, open_game, open_saved, open_stored, rehearse, say,
-  shoot, turn_to,
-}
+import ./helpers { caption, open_game, open_saved, open_stored, rehearse, say, shoot, turn_to }
 import ./rules/belongings { Belonging }
+import ./rules/played { after_rehearsing, after_winning }
 import ./rules/samples { samples_for }
 
 with test_tabs

@@ -1,11 +1,11 @@
 // What the page shows has to come from the table that's being played. The other page tests stay
 // on evening 1, and mostly on its first table, where a mix-up can't be seen.
-import test_tabs { BrowserTab, css, wait }
-import ./helpers { after_winning, open_game, open_saved, say, shoot }
-import ./rules/clauses { Clause, Feat }
+import test_tabs { BrowserTab, css }
+import ./helpers { open_game, open_saved, say, shoot }
 import ./rules/events { Ball, Event }
 import ./rules/game { Evening }
 import ./rules/physics
+import ./rules/played { after_winning, white_drops }
 import ./rules/samples { layout_for, samples_for }
 import ./rules/shot { Shot }
 import ./rules/wording { capitalized, event_text }
@@ -14,7 +14,7 @@ with test_tabs
 
 // White was pocketed at every earlier table, so he hasn't seen a claim that says it won't be.
 fn open_table(evening: Evening, table_number: Int) -> BrowserTab {
-  opening = [Clause.happens(Feat { ball: :white, deed: :drops })]
+  opening = [white_drops]
   open_saved(after_winning(table_number - 1, evening: evening, opening: opening, buys_watch: true))
 }
 

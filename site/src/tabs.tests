@@ -1,14 +1,14 @@
 // A tab that's asleep, or that Back returns to, has missed the moves that were made in another.
 import json
 import test_tabs { BrowserTab, css, wait }
-import ./helpers { after_rehearsing, after_winning, open_saved, shoot }
+import ./helpers { open_saved, shoot }
 import ./rules/clauses { Clause, Feat }
 import ./rules/game { Game }
+import ./rules/played { after_rehearsing, after_winning, red_drops }
 import ./rules/shot { Shot }
 
 with test_tabs
 
-const red_drops = Clause.happens(Feat { ball: :red, deed: :drops })
 const white_rebounds = Clause.happens(Feat { ball: :white, deed: :cushions(1) })
 
 // This is how a fresh page aims. It doesn't pocket red on either of the first two tables.

@@ -1,7 +1,8 @@
 // A save that can't be read gives way to evening 1, and the player has to be told.
 import json
 import test_tabs { BrowserTab, css, wait }
-import ./helpers { after_winning, open_game, open_stored }
+import ./helpers { open_game, open_stored }
+import ./rules/played { after_winning }
 
 with test_tabs
 

@@ -1,9 +1,10 @@
 // An evening whose tables have run out is still under way while its teeth can buy something.
 import json
 import test_tabs { BrowserTab, css }
-import ./helpers { after_winning, evening_of_59_teeth, open_saved, open_stored }
+import ./helpers { open_saved, open_stored }
 import ./rules/belongings { Belonging }
 import ./rules/game { Game }
+import ./rules/played { after_winning, evening_of_59_teeth }
 
 with test_tabs
 

@@ -1,10 +1,7 @@
 import json
 import ./clauses { Feat }
-import ./dares { dare_for }
+import ./played { red_drops, white_drops, win_table }
 import ./shot { Angle, Power }
-
-const red_drops = Clause.happens(Feat { ball: :red, deed: :drops })
-const white_drops = Clause.happens(Feat { ball: :white, deed: :drops })
 
 const six_clauses: List<Clause> = [
   :happens(Feat { ball: :white, deed: :touches_any }),
@@ -21,23 +18,6 @@ fn play_table(edit game: Game, clause: Clause, is_true: Bool) {
   game.shake()
   samples = samples_for(game.evening, game.table_number)
   game.shoot(samples.filter(it => clause.holds(it.events) == is_true)[0].shot)
-}
-
-// Takes two of his dares, and copies the first of his shots that fits. Returns what he should
-// write.
-fn win_table(edit game: Game) -> Round {
-  samples = samples_for(game.evening, game.table_number)
-  var clauses = List<Clause>()
-  for _ in 0..2 {
-    dare = dare_for(clauses, samples, game.paid_shots()) else panic("he had no dare")
-    clauses.push(dare.clause)
-    game.add_clause(dare.clause)
-  }
-
-  shot = samples.filter(it => all_hold(clauses, it.events))[0].shot
-  game.shake()
-  game.shoot(shot)
-  Round { clauses, price: full_price(clauses, samples), shot, verdict: :upheld }
 }
 
 test "a true claim pays the agreed price, and a false one pays nothing" {
@@ -74,7 +54,7 @@ test "there's no deal, shot or next table without a claim" {
 test "an evening has eight tables and three clauses, until the watch and the notebook are back" {
   var game = Game(1)
   for _ in 0..9 {
-    _ = win_table(edit game)
+    _ = win_table(edit game, 2)
     game.next_table()
   }
 
@@ -112,7 +92,7 @@ test "an evening keeps its number to the tenth table, and each round keeps its c
   var game = Game(4)
   for table_number in 1..=10 {
     expect not game.is_over()
-    round = win_table(edit game)
+    round = win_table(edit game, 2)
     expect game.evening == 4 and game.table_number == table_number
     expect game.round() == round
 
