@@ -1,14 +1,12 @@
 // An evening that's under way is lost only if the player agrees to that.
 import json
-import test_tabs { BrowserTab, css, wait }
-import ./helpers { open_saved }
+import test_tabs { css, wait }
+import ./helpers { choose_evening, is_saved, open_saved, question, start_afresh }
 import ./rules/game { Game }
 import ./rules/played { after_winning, finished_games, white_drops }
 import ./rules/shot { Shot }
 
 with test_tabs
-
-const number_field = "Number of the next evening"
 
 // Evening 1, after this many of the moves that win 7 teeth at its first table.
 fn after_moves(count: Int) -> Game {
@@ -20,16 +18,9 @@ fn after_moves(count: Int) -> Game {
   game
 }
 
-fn choose_evening_7(tab: BrowserTab, game: Game) {
-  tab.click("Evening {game.evening}")
-  tab.type(number_field, "7")
-}
-
-fn question(tab: BrowserTab) -> List<Text> { tab.texts(css("dialog.confirm :is(h2, p)")) }
-
 test "the page asks before losing an evening, and a second Enter keeps it" {
   tab = open_saved(after_moves(3))
-  choose_evening_7(tab, after_moves(3))
+  choose_evening(tab, 7)
   tab.press("enter")
   expect question(tab)
     == ["Lose evening 1?", "You would lose its 7 teeth and 0 belongings, and begin evening 7."]
@@ -44,11 +35,9 @@ test "the page asks before losing an evening, and a second Enter keeps it" {
 test "with no rehearsal, it asks from the first handshake on, and before that starts at once" {
   moves = each(0..=4)
   tab = open_saved(after_moves(moves))
-  choose_evening_7(tab, after_moves(moves))
-  tab.click("Start afresh")
+  start_afresh(tab, 7)
   expect question(tab).is_empty() == (moves < 2)
-  expect tab.stored(:local, "game")
-    == json.encode(if moves < 2 { Game(7) } else { after_moves(moves) })
+  expect is_saved(tab, if moves < 2 { Game(7) } else { after_moves(moves) })
 }
 
 test "it asks after a rehearsal, and not after only turning the cue" {
@@ -56,8 +45,7 @@ test "it asks after a rehearsal, and not after only turning the cue" {
   tab.click("+1°")
   has_rehearsed = each(true, false)
   if has_rehearsed { tab.click("Rehearse") }
-  choose_evening_7(tab, Game(1))
-  tab.click("Start afresh")
+  start_afresh(tab, 7)
   expect question(tab).has("Lose evening 1?") == has_rehearsed
   expect tab.is_visible("Evening 7") != has_rehearsed
 }
@@ -66,7 +54,7 @@ test "an evening that's over, with nothing more to buy, is replaced at once" {
   game = finished_games()[each(0, 1)]
   tab = open_saved(game)
   if not game.is_won() { tab.click("Say goodnight") }
-  tab.type(number_field, "7")
+  tab.type("Number of the next evening", "7")
   tab.click("Start afresh")
   expect tab.is_visible("Evening 7") and question(tab).is_empty()
 }
@@ -76,8 +64,7 @@ test "the question counts the teeth in hand and the belongings that are back" {
   won = game.teeth
   game.buy(:boot)
   tab = open_saved(game)
-  choose_evening_7(tab, game)
-  tab.click("Start afresh")
+  start_afresh(tab, 7)
   expect question(tab) == [
     "Lose evening 52?",
     "You would lose its {won - 10} teeth and 1 belonging, and begin evening 7.",
@@ -87,10 +74,10 @@ test "the question counts the teeth in hand and the belongings that are back" {
 test "no run of Enter and Escape loses an evening" {
   game = after_moves(3)
   tab = open_saved(game)
-  choose_evening_7(tab, game)
+  choose_evening(tab, 7)
   for key in ["enter", each("enter", "escape"), each("enter", "escape"), "enter", "enter"] {
     tab.press(key)
-    expect tab.stored(:local, "game") == json.encode(game)
+    expect is_saved(tab, game)
   }
 }
 
@@ -99,21 +86,20 @@ test "a double click leaves the question open, and Enter then keeps the evening"
   set_time_limit(120s)
   game = after_moves(3)
   tab = open_saved(game)
-  choose_evening_7(tab, game)
+  choose_evening(tab, 7)
   for (width, height) in [(1280, 800), (740, 360), (740, 200), (320, 568), (320, 200)] {
     tab.resize(width, height)
     tab.double_click("Start afresh")
     wait(1s)
     expect not question(tab).is_empty()
     tab.press("enter")
-    expect tab.stored(:local, "game") == json.encode(game)
+    expect is_saved(tab, game)
   }
 }
 
 test "a yes is only for the game that was asked about, and not what another tab has made of it" {
   tab = open_saved(after_moves(2))
-  choose_evening_7(tab, after_moves(2))
-  tab.click("Start afresh")
+  start_afresh(tab, 7)
   newest = json.encode(after_moves(3))
   tab.store(:local, "game", newest, is_heard: each(true, false))
   tab.click("Lose it")

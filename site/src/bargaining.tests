@@ -1,5 +1,5 @@
 import test_tabs { css, open_tab }
-import ./helpers { open_saved, say }
+import ./helpers { offer, open_saved, say }
 import ./rules/played { after_winning }
 import ./rules/samples { samples_for }
 
@@ -27,10 +27,10 @@ test "the offer is the one that was promised, and comes from his samples" {
   price = (2 * (400 - count)).ceil_div(count + 8)
 
   tab = open_tab("/")
-  expect tab.texts(css(".offer > *")) == ["True in 400 of his 400 shots", "0 teeth"]
+  expect offer(tab) == ["True in 400 of his 400 shots", "0 teeth"]
   expect tab.is_visible("Would raise his offer to {price} teeth.")
   tab.click("Add")
-  expect tab.texts(css(".offer > *")) == ["True in {count} of his 400 shots", "{price} teeth"]
+  expect offer(tab) == ["True in {count} of his 400 shots", "{price} teeth"]
   expect tab.count(css(".scale")) == 400 and tab.count(css(".scale.lit")) == count
 }
 
@@ -48,11 +48,11 @@ test "each half of a 'before' has its own ball and deed" {
 test "removing a clause takes off that one, and the offer goes back to what it was" {
   tab = open_tab("/")
   say(tab, "red", "moves")
-  offered = tab.texts(css(".offer > *"))
+  offered = offer(tab)
   say(tab, "blue", "moves")
-  expect tab.texts(css(".offer > *")) != offered
+  expect offer(tab) != offered
   tab.click("Remove: blue moves")
-  expect tab.texts(css(".clauses li")) == ["Red moves"] and tab.texts(css(".offer > *")) == offered
+  expect tab.texts(css(".clauses li")) == ["Red moves"] and offer(tab) == offered
 }
 
 test "a clause that's already implied is said not to raise the offer" {
@@ -115,7 +115,7 @@ test "he warns of a claim that contradicts itself" {
   tab.click("Add")
   tab.click("never happens")
   tab.click("Add")
-  expect tab.texts(css(".offer > *")) == ["True in 0 of his 400 shots", "100 teeth"]
+  expect offer(tab) == ["True in 0 of his 400 shots", "100 teeth"]
   expect tab.has_text(css(".remark"), "It may not even be possible.")
 }
 

@@ -1,6 +1,6 @@
 // He won't pay for a copy of a rehearsal.
 import test_tabs { BrowserTab, css, wait }
-import ./helpers { open_game, open_saved, rehearse, say, shoot, turn_to }
+import ./helpers { offer, open_game, open_saved, rehearse, say, shoot, turn_to }
 import ./rules/played { after_rehearsing, after_winning, white_drops }
 
 with test_tabs
@@ -33,7 +33,7 @@ test "the real shot is refused on his chalk, at any power and after a reload, an
   tab.click("+0.1°")
   expect not tab.has_text(css(".cue-panel"), "Too near")
   shoot(tab)
-  expect tab.texts(css(".offer > *")) == ["You told him truly", "+19 teeth"]
+  expect offer(tab) == ["You told him truly", "+19 teeth"]
   tab.click("Next table")
   expect tab.is_visible("3 rehearsals left") and tab.count(css(".chalk")) == 0
 }

@@ -1,5 +1,5 @@
 import test_tabs { css, role, wait }
-import ./helpers { open_game, open_saved, shake_on_mixed_claim, shoot }
+import ./helpers { open_game, open_saved, shake_on_mixed_claim, shoot, start_afresh, tally }
 import ./rules/belongings { Belonging }
 import ./rules/played { after_winning }
 
@@ -53,7 +53,7 @@ test "an evening's number chooses its tables, and a bad number is refused" {
   tab.type("Number of the next evening", "1")
   tab.click("Start afresh")
   tab.click("Lose it")
-  expect tab.texts(css(".tally > *")) == ["Table 1 of 8", "0 teeth"]
+  expect tally(tab) == ["Table 1 of 8", "0 teeth"]
   expect tab.attribute(css(".ball.white"), "transform") == "translate(345.1 186.3)"
 
   tab.click("Evening 1")
@@ -82,9 +82,7 @@ test "the game can be played when the browser won't save it" {
 test "a game that has got ahead of its last save, or has none that can be read, still takes moves" {
   tab = open_saved(after_winning(1))
   if each(true, false) { tab.set_storage_full(true) } else { tab.store(:local, "game", "\{") }
-  tab.click("Evening 1")
-  tab.type("Number of the next evening", "7")
-  tab.click("Start afresh")
+  start_afresh(tab, 7)
   tab.click("Lose it")
   tab.click("Add")
   tab.click("Shake on it")

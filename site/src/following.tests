@@ -1,20 +1,16 @@
 // A link takes the player to its evening, but never costs them their own unasked.
 import json
-import test_tabs { BrowserTab, css, open_blank_tab, role, wait }
-import ./helpers { open_game, open_saved, rehearse, say, shoot, turn_to }
+import test_tabs { css, open_blank_tab, role, wait }
+import ./helpers {
+  is_saved, notices, offer, open_game, open_saved, question, rehearse, say, shoot, start_afresh,
+  tally, turn_to,
+}
 import ./rules/game { Game }
 import ./rules/played { after_rehearsing, after_winning, finished_games, red_drops, white_drops }
 
 with test_tabs
 
-fn tally(tab: BrowserTab) -> List<Text> { tab.texts(css(".tally > *")) }
-fn offer(tab: BrowserTab) -> List<Text> { tab.texts(css(".offer > *")) }
-fn question(tab: BrowserTab) -> List<Text> { tab.texts(css("dialog.confirm :is(h2, p)")) }
-fn is_saved(tab: BrowserTab, game: Game) -> Bool { tab.stored(:local, "game") == json.encode(game) }
-
-fn is_refused(tab: BrowserTab) -> Bool {
-  tab.count(css(".toast"), showing: "That link names no evening.") == 1
-}
+const refusal = "That link names no evening."
 
 // Evening 1 at each point where it's under way: a rehearsal, a handshake, a later table, and teeth
 // to spend after the last.
@@ -29,7 +25,7 @@ test "a link opens its evening at the first table, ready to play" {
   set_time_limit(120s)
   tab = open_game(at: "/?evening=7")
   expect tab.is_visible("Evening 7") and tally(tab) == ["Table 1 of 8", "0 teeth"]
-  expect tab.is_visible("3 rehearsals left") and tab.count(css(".toast")) == 0
+  expect tab.is_visible("3 rehearsals left") and notices(tab).is_empty()
   say(tab, "white", "is pocketed")
   expect offer(tab) == ["True in 67 of his 400 shots", "9 teeth"]
 
@@ -50,7 +46,7 @@ test "links reach the first and last evenings, whatever else is in the query" {
   )
 
   tab = open_game(at: "/?{query}")
-  expect tab.is_visible("Evening {evening}") and tab.count(css(".toast")) == 0
+  expect tab.is_visible("Evening {evening}") and notices(tab).is_empty()
   say(tab, ball, deed)
   expect offer(tab) == ["True in {fits} of his 400 shots", "{price} teeth"]
 }
@@ -58,9 +54,7 @@ test "links reach the first and last evenings, whatever else is in the query" {
 test "a link gives the same game and screen as its number does when it's typed" {
   evening = each(2, 52, 9999)
   typed = open_game()
-  typed.click("Evening 1")
-  typed.type("Number of the next evening", "{evening}")
-  typed.click("Start afresh")
+  start_afresh(typed, evening)
   linked = open_game(browser: "friend", at: "/?evening={evening}")
   expect is_saved(linked, Game(evening)) and is_saved(typed, Game(evening))
   expect linked.screen() == typed.screen()
@@ -70,15 +64,17 @@ test "a link that names no evening opens the page as its plain address does, and
   number = each("0", "10000", "-7", "7.5", "seven", "")
   tab = open_game(at: "/?evening={number}")
   wait(10m)
-  expect tab.is_visible("Evening 1") and is_refused(tab) and tab.stored(:local, "game") is none
+  expect tab.is_visible("Evening 1")
+    and notices(tab) == [refusal]
+    and tab.stored(:local, "game") is none
   tab.reload()
-  expect not is_refused(tab)
+  expect notices(tab).is_empty()
 }
 
 test "a link that names no evening keeps the saved one, even if it isn't under way" {
   game = each(Game(52), after_winning(1, evening: 52))
   tab = open_saved(game, at: "/?evening=0")
-  expect is_refused(tab) and question(tab).is_empty()
+  expect notices(tab) == [refusal] and question(tab).is_empty()
   expect tab.is_visible("Evening 52") and is_saved(tab, game)
 }
 
@@ -143,9 +139,8 @@ test "neither a reload nor the link in a second tab gives a rehearsal back" {
 test "after starting afresh, a reload doesn't go back to the link's evening" {
   // test/folders.mjs tries this in folders, where a test's tab can't load the page.
   tab = open_game(at: "{each("/", "/index.html")}?from=chat&evening=7")
-  tab.click("Evening 7")
-  tab.type("Number of the next evening", "52")
-  tab.click("Start afresh")
+  expect tab.is_visible("Evening 7")
+  start_afresh(tab, 52)
   tab.reload()
   expect tab.is_visible("Evening 52") and is_saved(tab, Game(52))
 }

@@ -1,8 +1,9 @@
-// Steps for the page tests. On the first table of evening 1, white is at (345.1, 186.3), red is at
-// (552.8, 319.9), blue is at (77.6, 199.5) and green is at (440.9, 103.9).
+// Steps for the page tests, and ways to read the page. On the first table of evening 1, white is at
+// (345.1, 186.3), red is at (552.8, 319.9), blue is at (77.6, 199.5) and green is at (440.9,
+// 103.9).
 import json
 import test_tabs { BrowserTab, css, open_blank_tab, open_tab, wait }
-import ./rules/game { Game }
+import ./rules/game { Evening, Game }
 
 pub fn open_game(browser: Str = "tab", at: Str = "/") -> BrowserTab {
   tab = open_tab(at, browser: browser)
@@ -51,8 +52,6 @@ pub fn rehearse(tab: BrowserTab, angle: Int) {
   wait(8s)
 }
 
-pub fn caption(tab: BrowserTab) -> Text { tab.texts(css(".caption"))[0] }
-
 pub fn shoot(tab: BrowserTab) {
   tab.click("Shoot")
   wait(8s)
@@ -65,4 +64,29 @@ pub fn shake_on_mixed_claim(tab: BrowserTab) {
   say(tab, "blue", "moves", timing: "never happens")
   say(tab, "green", "is pocketed", timing: "never happens")
   tab.click("Shake on it")
+}
+
+// Opens the evening's account, and types the next evening's number.
+pub fn choose_evening(tab: BrowserTab, number: Evening) {
+  tab.click(css(".tools button", showing: "Evening"))
+  tab.type("Number of the next evening", "{number}")
+}
+
+pub fn start_afresh(tab: BrowserTab, number: Evening) {
+  choose_evening(tab, number)
+  tab.click("Start afresh")
+}
+
+pub fn caption(tab: BrowserTab) -> Text { tab.texts(css(".caption"))[0] }
+pub fn tally(tab: BrowserTab) -> List<Text> { tab.texts(css(".tally > *")) }
+pub fn offer(tab: BrowserTab) -> List<Text> { tab.texts(css(".offer > *")) }
+pub fn question(tab: BrowserTab) -> List<Text> { tab.texts(css("dialog.confirm :is(h2, p)")) }
+
+// What each toast says, without the labels of its buttons.
+pub fn notices(tab: BrowserTab) -> List<Text> {
+  tab.texts(css(".toast")).map(text => text.replace(" Play on", "").replace(" ×", ""))
+}
+
+pub fn is_saved(tab: BrowserTab, game: Game) -> Bool {
+  tab.stored(:local, "game") == json.encode(game)
 }

@@ -1,7 +1,9 @@
 // The evening's account gives a link to send to a friend.
 import json
 import test_tabs { BrowserTab, css, wait }
-import ./helpers { open_game, open_saved, rehearse, say, shoot, turn_to }
+import ./helpers {
+  choose_evening, notices, open_game, open_saved, rehearse, say, shoot, tally, turn_to,
+}
 import ./rules/game { Game }
 import ./rules/played { after_winning }
 import ./state/copying { Copier }
@@ -19,8 +21,6 @@ LockedClipboard is Copier {
 }
 
 fn shown_link(tab: BrowserTab) -> Text { tab.texts(css(".invitation p"))[0] }
-fn news(tab: BrowserTab) -> Text { tab.texts(css(".toast")).join("").replace(" ×", "") }
-fn tally(tab: BrowserTab) -> List<Text> { tab.texts(css(".tally > *")) }
 
 test "the link is to the evening being played, and gives a friend nothing else" {
   set_time_limit(120s)
@@ -34,13 +34,12 @@ test "the link is to the evening being played, and gives a friend nothing else" 
   rehearse(tab, 1180)
   save = tab.stored(:local, "game")
 
-  tab.click("Evening 7")
-  tab.type("Number of the next evening", "52")
-  expect news(tab) == "" and tab.copied() is none
+  choose_evening(tab, 52)
+  expect notices(tab).is_empty() and tab.copied() is none
   tab.click("Copy a link")
   link = shown_link(tab)
   expect tab.copied() == link and link == "{site}/?evening=7"
-  expect news(tab) == "The link was copied."
+  expect notices(tab) == ["The link was copied."]
   expect tally(tab) == ["Table 2 of 8", "9 teeth"] and tab.stored(:local, "game") == save
 
   friend = open_game(browser: "friend", at: link[site.size..])
@@ -76,7 +75,7 @@ test "a browser that won't copy says so" with Copier = LockedClipboard {} {
   tab = open_game(at: "/?evening=9999")
   tab.click("Evening 9999")
   tab.click("Copy a link")
-  expect news(tab) == "The browser wouldn’t copy the link, so copy it by hand."
+  expect notices(tab) == ["The browser wouldn’t copy the link, so copy it by hand."]
   expect shown_link(tab) == "{site}/?evening=9999" and tab.copied() is none
 }
 
@@ -88,7 +87,7 @@ test "the whole link and what's said of it fit the narrowest phone"
   tab.click("Evening 9999")
   tab.click("Copy a link")
   wait(1s)
-  expect news(tab) != "" and shown_link(tab).ends_with("?evening=9999")
+  expect notices(tab).size == 1 and shown_link(tab).ends_with("?evening=9999")
   expect not tab.overflows_horizontally(css("dialog, .reckoning, .invitation, .invitation p, form"))
   sheet = tab.bounding_box(css("dialog"))
   toast = tab.bounding_box(css(".toast"))

@@ -1,5 +1,5 @@
 import test_tabs { BrowserTab, css, wait }
-import ./helpers { open_game, say, shake_on_mixed_claim, shoot }
+import ./helpers { offer, open_game, say, shake_on_mixed_claim, shoot }
 
 with test_tabs
 
@@ -24,7 +24,7 @@ test "each clause is marked as the replay settles it, and the outcome waits for 
     "Blue moved at event 2.",
     "Green stayed on the table.",
   ]
-  expect tab.texts(css(".offer > *")) == ["Your claim failed", "No teeth"]
+  expect offer(tab) == ["Your claim failed", "No teeth"]
   expect tab.name_of(css(".failed .mark")) == "False"
   expect tab.is_visible("Next table")
 }
@@ -34,7 +34,7 @@ test "what's at stake is the agreed price, even for a claim that's going to fail
   shake_on_mixed_claim(tab)
   agreed = tab.texts(css(".offer strong"))[0]
   tab.click("Shoot")
-  expect tab.texts(css(".offer > *")) == ["At stake", agreed]
+  expect offer(tab) == ["At stake", agreed]
 }
 
 test "of two clauses that fail, he names the one that was said first, and the slip marks both" {
@@ -61,7 +61,7 @@ test "a true claim pays what was offered, and the next table starts clean" {
   tab.click("Shake on it")
   expect tab.texts(css(".offer strong")) == [offered]
   shoot(tab)
-  expect tab.texts(css(".offer > *")) == ["You told him truly", "+{offered}"]
+  expect offer(tab) == ["You told him truly", "+{offered}"]
   expect tab.has_text(css(".remark"), "Take your {offered}.")
 
   tab.click("Next table")

@@ -1,7 +1,7 @@
 // A yes loses only the evening that was asked about, and if it loses nothing, the page says why.
 import json
 import test_tabs { BrowserTab, css, wait }
-import ./helpers { open_game, open_saved, rehearse, say }
+import ./helpers { is_saved, notices, open_game, open_saved, rehearse, say, start_afresh }
 import ./rules/game { Game }
 import ./rules/played { after_rehearsing, after_winning, evening_of_59_teeth, finished_games }
 
@@ -9,17 +9,11 @@ with test_tabs
 
 const news = "Your evening was kept because it changed in another tab, so evening 7 wasn’t begun."
 
-fn notices(tab: BrowserTab) -> List<Text> {
-  tab.texts(css(".toast")).map(text => text.cut_text(" Play on").0)
-}
-
 // Opens a tab that's asking whether to lose evening 1 for evening 7.
 fn open_question(is_linked: Bool) -> BrowserTab {
   if is_linked { return open_game(at: "/?evening=7") }
   tab = open_game()
-  tab.click("Evening 1")
-  tab.type("Number of the next evening", "7")
-  tab.click("Start afresh")
+  start_afresh(tab, 7)
   tab
 }
 
@@ -92,7 +86,7 @@ test "whatever another tab has done, a yes loses just the game that it was about
 
     // It would be odd to say that evening 7 wasn't begun while the page is showing it.
     told = if newest.evening == 7 { news.replace("begun", "begun again") } else { news }
-    expect tab.stored(:local, "game") == json.encode(if newest == asked { Game(7) } else { newest })
+    expect is_saved(tab, if newest == asked { Game(7) } else { newest })
     expect notices(tab) == if newest == asked { [] } else { [told] }
     tab.close()
   }

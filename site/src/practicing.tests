@@ -1,7 +1,6 @@
 // After the verdict the player may shoot as often as they like, and none of it counts.
-import json
 import test_tabs { BrowserTab, css, wait }
-import ./helpers { caption, open_game, open_saved, say, shoot, turn_to }
+import ./helpers { caption, is_saved, offer, open_game, open_saved, say, shoot, turn_to }
 import ./rules/clauses { Clause, Feat }
 import ./rules/played { after_rehearsing, after_winning }
 import ./rules/shot { Shot }
@@ -15,7 +14,7 @@ fn take_practice_shot(tab: BrowserTab, angle: Int) {
 }
 
 // The claim "red touches blue" has failed at 37.0°, after a rehearsal at 38.0° in which it held.
-fn open_failed_claim() -> BrowserTab {
+fn open_near_miss() -> BrowserTab {
   var game = after_rehearsing([380])
   game.add_clause(Clause.happens(Feat { ball: :red, deed: :touches(:blue) }))
   game.shake()
@@ -50,11 +49,11 @@ test "a practice shot is shown as one and marked against the claim, and changes 
   expect tab.is_visible("Your claim failed")
   tab.click("Next table")
   say(tab, "red", "touches blue")
-  expect tab.texts(css(".offer > *")) == ["True in 31 of his 400 shots", "19 teeth"]
+  expect offer(tab) == ["True in 31 of his 400 shots", "19 teeth"]
 }
 
 test "practice may go in any direction, any number of times, from the original spots" {
-  tab = open_failed_claim()
+  tab = open_near_miss()
   tab.click("Practice")
   expect tab.count(css(".chalk, .rehearsals")) == 0
   for (angle, mark) in [(0, "False"), (380, "True"), (370, "False"), (380, "True")] {
@@ -67,7 +66,7 @@ test "practice may go in any direction, any number of times, from the original s
 }
 
 test "the player can always go back to the real shot" {
-  tab = open_failed_claim()
+  tab = open_near_miss()
   real = tab.screen()
   tab.click("Practice")
   tab.click("+1°")
@@ -101,11 +100,11 @@ test "a win can be practiced too, even at the last table, and a miss takes nothi
   tab.click("Practice")
   take_practice_shot(tab, 0)
   expect tab.count(css(".failed")) > 0 and not tab.is_visible("You told him truly")
-  expect tab.stored(:local, "game") == json.encode(game) and tab.is_visible("Say goodnight")
+  expect is_saved(tab, game) and tab.is_visible("Say goodnight")
 }
 
 test "leaving the table ends a practice shot that's still rolling" {
-  tab = open_failed_claim()
+  tab = open_near_miss()
   tab.click("Practice")
   tab.click("Practice shot")
   wait(1s)

@@ -1,6 +1,8 @@
-import json
 import test_tabs { BrowserTab, css, wait }
-import ./helpers { caption, open_game, open_saved, open_stored, rehearse, say, shoot, turn_to }
+import ./helpers {
+  caption, is_saved, notices, offer, open_game, open_saved, open_stored, rehearse, say, shoot,
+  turn_to,
+}
 import ./rules/belongings { Belonging }
 import ./rules/played { after_rehearsing, after_winning }
 import ./rules/samples { samples_for }
@@ -24,7 +26,7 @@ test "a rehearsal rolls with its own events, pays nothing, and changes no offer"
   expect tab.texts(css(".dare")) == dare
 
   say(tab, "red", "touches blue")
-  expect tab.texts(css(".offer > *")) == ["True in 32 of his 400 shots", "19 teeth"]
+  expect offer(tab) == ["True in 32 of his 400 shots", "19 teeth"]
 }
 
 // The marks of the clauses that this selects, as a screen reader says them.
@@ -190,7 +192,7 @@ test "there are none once the evening is over" {
   tab.click("Back to the table")
   tab.press_in(css("#billiards"), "r")
   expect left(tab) == ["0 rehearsals left"] and tab.is_disabled("Rehearse")
-  expect tab.stored(:local, "game") == json.encode(game)
+  expect is_saved(tab, game)
 }
 
 // The last release wrote these two.
@@ -203,7 +205,7 @@ const handshake_save = `{"evening":1,"table_number":1,"stage":{"aiming":7},`
 
 test "an old save that's still bargaining has three rehearsals" {
   tab = open_stored(bargaining_save)
-  expect tab.count(css(".toast")) == 0 and tab.is_visible("Table 2 of 8")
+  expect notices(tab).is_empty() and tab.is_visible("Table 2 of 8")
   expect left(tab) == ["3 rehearsals left"] and tab.is_enabled("Rehearse")
 }
 

@@ -4,7 +4,7 @@ import ./rules/events { Ball }
 
 with test_tabs
 
-fn open_failed_claim() -> BrowserTab {
+fn after_mixed_claim_fails() -> BrowserTab {
   tab = open_game()
   shake_on_mixed_claim(tab)
   shoot(tab)
@@ -12,7 +12,7 @@ fn open_failed_claim() -> BrowserTab {
 }
 
 test "the events are listed in order, and each takes the table back to its moment" {
-  tab = open_failed_claim()
+  tab = after_mixed_claim_fails()
   listed = tab.texts(css(".events li"))
   expect listed == [
     "1 White hits a cushion",
@@ -39,7 +39,7 @@ test "the list doesn't give away what's still to come" {
 }
 
 test "the replay can be wound back, paused and played out, and the outcome stands" {
-  tab = open_failed_claim()
+  tab = after_mixed_claim_fails()
   ending = tab.screen()
   tab.type("Moment of the replay", "0")
   expect tab.attribute(css(".ball.white"), "transform") == "translate(345.1 186.3)"
@@ -75,7 +75,7 @@ test "he has no shot to show for a claim that he has never seen" {
 }
 
 test "he shows a shot that makes a failed claim true, but the next table shows the player's" {
-  tab = open_failed_claim()
+  tab = after_mixed_claim_fails()
   tab.click("Watch him make it come true")
   wait(8s)
   expect tab.count(css(".held")) == 3 and not tab.is_visible("Your claim failed")

@@ -1,11 +1,9 @@
-import test_tabs { BrowserTab, css, wait }
-import ./helpers { open_game, open_saved, say }
+import test_tabs { css, wait }
+import ./helpers { open_game, open_saved, say, tally }
 import ./rules/played { after_winning }
 import ./rules/samples { samples_for }
 
 with test_tabs
-
-fn tally(tab: BrowserTab) -> List<Text> { tab.texts(css(".tally > *")) }
 
 test "winnings can't be seen or spent until the balls stop" {
   count = samples_for(1, 1).count(

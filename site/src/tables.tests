@@ -1,7 +1,7 @@
-// What the page shows has to come from the table that's being played. The other page tests stay
-// on evening 1, and mostly on its first table, where a mix-up can't be seen.
+// What the page shows has to come from the table that's being played. A mix-up can't be seen on
+// the first table of evening 1, so these tests go to later evenings and tables.
 import test_tabs { BrowserTab, css }
-import ./helpers { open_game, open_saved, say, shoot }
+import ./helpers { offer, open_game, open_saved, say, shoot, start_afresh, turn_to }
 import ./rules/events { Ball, Event }
 import ./rules/game { Evening }
 import ./rules/physics
@@ -46,7 +46,7 @@ fn expect_bargaining_at(tab: BrowserTab, evening: Int, table_number: Int) {
 
   say_the_claim(tab)
   expect_balls_of(tab, evening, table_number)
-  expect tab.texts(css(".offer > *")) == ["True in {count} of his 400 shots", "{price} teeth"]
+  expect offer(tab) == ["True in {count} of his 400 shots", "{price} teeth"]
   expect tab.has_text(css(".remark"), " {count} times")
   expect tab.count(css(".scale.lit")) == count
   for index, sample in samples[..20] {
@@ -62,7 +62,7 @@ fn expect_bargaining_at(tab: BrowserTab, evening: Int, table_number: Int) {
   expect tab.attribute(css(".batch:last-child .red"), "d") == trails.join(" ")
 
   tab.click("Shake on it")
-  expect tab.texts(css(".offer > *")) == ["Agreed, if it all comes true", "{price} teeth"]
+  expect offer(tab) == ["Agreed, if it all comes true", "{price} teeth"]
 }
 
 test "the offer, the scales, the trails and the handshake are this table's, on any evening" {
@@ -99,8 +99,7 @@ test "with the notebook, the fourth and fifth clauses count toward the offer too
       and it.events.has(:cushion(:white))
       and not it.events.any(event => event.involves(:blue) or event.involves(:green))
   )
-  expect tab.texts(css(".offer > *"))
-    == ["True in {count} of his 400 shots", "{price_of(count)} teeth"]
+  expect offer(tab) == ["True in {count} of his 400 shots", "{price_of(count)} teeth"]
   expect tab.count(css(".scale.lit")) == count
   tab.click("Shake on it")
   expect tab.texts(css(".offer strong")) == ["{price_of(count)} teeth"]
@@ -108,9 +107,7 @@ test "with the notebook, the fourth and fifth clauses count toward the offer too
 
 test "they follow the player to another evening, and on to its next table" {
   tab = open_game()
-  tab.click("Evening 1")
-  tab.type("Number of the next evening", "318")
-  tab.click("Start afresh")
+  start_afresh(tab, 318)
   expect tab.is_visible("Evening 318")
   expect_bargaining_at(tab, 318, 1)
   shoot(tab)
@@ -132,23 +129,12 @@ test "on a later evening, he shakes on the price of his dare, and pays it" {
 
   // This is the game in which the same dares were taken, and then one of his own shots.
   won = after_winning(2, evening: 52)
-  aim(tab, won.rounds[1].shot)
-  shoot(tab)
-  expect tab.texts(css(".offer > *")) == ["You told him truly", "+{dared[0]}"]
-  expect tab.texts(css(".tally strong")) == ["{won.teeth} teeth"]
-}
-
-// A fresh page aims at 0°.
-fn aim(tab: BrowserTab, shot: Shot) {
-  (degrees, key) = if shot.angle < 1800 {
-    (shot.angle / 10, "right")
-  } else {
-    (360 - shot.angle / 10, "left")
-  }
-
-  for _ in 0..degrees { tab.press(key) }
-  for _ in 0..shot.angle % 10 { tab.press("shift+right") }
+  shot = won.rounds[1].shot
+  turn_to(tab, shot.angle)
   tab.type("Power", "{shot.power}")
+  shoot(tab)
+  expect offer(tab) == ["You told him truly", "+{dared[0]}"]
+  expect tab.texts(css(".tally strong")) == ["{won.teeth} teeth"]
 }
 
 test "the replay is of the shot that was taken on this table, even after a reload" {
@@ -156,7 +142,8 @@ test "the replay is of the shot that was taken on this table, even after a reloa
   say_the_claim(tab)
   tab.click("Shake on it")
   shot = Shot { angle: 3573, power: 44 }
-  aim(tab, shot)
+  turn_to(tab, shot.angle)
+  tab.type("Power", "{shot.power}")
   shoot(tab)
 
   events = physics.play(layout_for(640, 3), shot).events()

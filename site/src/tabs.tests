@@ -1,7 +1,7 @@
 // A tab that's asleep, or that Back returns to, has missed the moves that were made in another.
 import json
 import test_tabs { BrowserTab, css, wait }
-import ./helpers { open_saved, shoot }
+import ./helpers { is_saved, open_saved, shoot }
 import ./rules/clauses { Clause, Feat }
 import ./rules/game { Game }
 import ./rules/played { after_rehearsing, after_winning, red_drops }
@@ -110,7 +110,7 @@ test "no move is made in a game that the player hasn't been shown" {
     if button == "Start afresh" { tab.click("Evening 1") }
     miss(tab, newest)
     tab.click(button)
-    expect tab.stored(:local, "game") == json.encode(newest)
+    expect is_saved(tab, newest)
 
     // The press brings the tab up to date, and does nothing else.
     screen = tab.screen()

@@ -1,10 +1,8 @@
 // He remembers the shots that he has paid for, and won't pay for one again under another name.
 import test_tabs { BrowserTab, css }
-import ./helpers { open_game, open_stored, say, shoot }
+import ./helpers { notices, offer, open_game, open_stored, say, shoot }
 
 with test_tabs
-
-fn offer(tab: BrowserTab) -> List<Text> { tab.texts(css(".offer > *")) }
 
 // The cue stays where the last table left it, and begins at 0°.
 fn shake_and_shoot(tab: BrowserTab, turning: Int) {
@@ -116,7 +114,7 @@ const reworded_save = `{"evening":1,"table_number":2,"stage":{"aiming":9},"claus
 
 test "an old save's handshake is honored, and its paid shots count from then on" {
   tab = open_stored(reworded_save)
-  expect tab.count(css(".toast")) == 0
+  expect notices(tab).is_empty()
   expect offer(tab) == ["Agreed, if it all comes true", "9 teeth"]
   for _ in 0..75 { tab.press_in(css("#billiards"), "right") }
   shoot(tab)

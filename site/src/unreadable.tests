@@ -1,23 +1,20 @@
 // A save that can't be read gives way to evening 1, and the player has to be told.
 import json
-import test_tabs { BrowserTab, css, wait }
-import ./helpers { open_game, open_stored }
+import test_tabs { css, wait }
+import ./helpers { notices, open_game, open_stored, start_afresh }
 import ./rules/played { after_winning }
 
 with test_tabs
 
-fn is_told(tab: BrowserTab) -> Bool {
-  tab.count(css(".toast"), showing: "The saved evening couldn’t be read, so a new one has begun.")
-    == 1
-}
+const lost = "The saved evening couldn’t be read, so a new one has begun."
 
 test "the page says that the save couldn't be read, until a move is made" {
   tab = open_stored("\{")
-  expect tab.is_visible("Evening 1") and is_told(tab)
+  expect tab.is_visible("Evening 1") and notices(tab) == [lost]
   tab.click("Add")
-  expect not is_told(tab)
+  expect notices(tab).is_empty()
   tab.reload()
-  expect tab.count(css(".clauses li")) == 1 and not is_told(tab)
+  expect tab.count(css(".clauses li")) == 1 and notices(tab).is_empty()
 }
 
 test "however a save is damaged, the player gets that evening back or is told" {
@@ -35,7 +32,7 @@ test "however a save is damaged, the player gets that evening back or is told" {
   for text in cut_short + changed + ["null", "[]", save] {
     tab.store(:local, "game", text)
     tab.reload()
-    expect is_told(tab) != tab.is_visible("Evening 52")
+    expect notices(tab) == if tab.is_visible("Evening 52") { [] } else { [lost] }
   }
 }
 
@@ -50,13 +47,14 @@ test "when a save is damaged under an open tab, that plays on with the evening o
   is_heard = each(true, false)
   tab.store(:local, "game", "\{", is_heard: is_heard)
   if not is_heard { tab.click("Add") }
-  expect is_told(tab) != had_evening and tab.is_visible("Evening 52") == had_evening
+  expect notices(tab) == if had_evening { [] } else { [lost] }
+  expect tab.is_visible("Evening 52") == had_evening
 }
 
 test "a first visit says nothing" {
   tab = open_game()
   tab.reload()
-  expect tab.count(css(".toast")) == 0
+  expect notices(tab).is_empty()
 }
 
 test "the notice outlasts a wait, a reload and a draft, and once dismissed it stays away" {
@@ -64,40 +62,38 @@ test "the notice outlasts a wait, a reload and a draft, and once dismissed it st
   tab.reload()
   tab.click("never happens")
   wait(10m)
-  expect is_told(tab)
+  expect notices(tab) == [lost]
   tab.click(each("Dismiss", "Play on"))
-  expect not is_told(tab)
+  expect notices(tab).is_empty()
   tab.reload()
-  expect not is_told(tab) and tab.stored(:local, "game.unread") == "\{"
+  expect notices(tab).is_empty() and tab.stored(:local, "game.unread") == "\{"
 }
 
 test "starting evening 1 afresh is a move too" {
   tab = open_stored("\{")
-  tab.click("Evening 1")
-  tab.type("Number of the next evening", "1")
-  tab.click("Start afresh")
-  expect not is_told(tab)
+  start_afresh(tab, 1)
+  expect notices(tab).is_empty()
   tab.reload()
-  expect not is_told(tab)
+  expect notices(tab).is_empty()
 }
 
 test "a move clears the notice even if it can't be saved" {
   tab = open_stored("\{")
   tab.set_storage_full(true)
   tab.click("Add")
-  expect not is_told(tab) and tab.count(css(".clauses li")) == 1
+  expect notices(tab).is_empty() and tab.count(css(".clauses li")) == 1
 }
 
 test "a link doesn't hide the loss, which is told until it's dismissed or a move is made" {
   evening = each(1, 7)
   tab = open_stored("\{", at: "/?evening={evening}")
-  expect tab.is_visible("Evening {evening}") and is_told(tab)
+  expect tab.is_visible("Evening {evening}") and notices(tab) == [lost]
   tab.reload()
-  expect tab.is_visible("Evening {evening}") and is_told(tab)
+  expect tab.is_visible("Evening {evening}") and notices(tab) == [lost]
 
   tab.click(each("Dismiss", "Add"))
-  expect not is_told(tab)
+  expect notices(tab).is_empty()
   tab.reload()
-  expect tab.is_visible("Evening {evening}") and not is_told(tab)
+  expect tab.is_visible("Evening {evening}") and notices(tab).is_empty()
   expect tab.stored(:local, "game.unread") == "\{"
 }

@@ -1,24 +1,19 @@
 // An evening whose tables have run out is still under way while its teeth can buy something.
 import json
-import test_tabs { BrowserTab, css }
-import ./helpers { open_saved, open_stored }
+import test_tabs { BrowserTab }
+import ./helpers { is_saved, open_saved, open_stored, question, tally }
 import ./rules/belongings { Belonging }
 import ./rules/game { Game }
 import ./rules/played { after_winning, evening_of_59_teeth }
 
 with test_tabs
 
-fn tally(tab: BrowserTab) -> List<Text> { tab.texts(css(".tally > *")) }
-fn question(tab: BrowserTab) -> List<Text> { tab.texts(css("dialog.confirm :is(h2, p)")) }
-
 fn is_asked(tab: BrowserTab, loss: Str) -> Bool {
   question(tab) == ["Lose evening 1?", "You would lose its {loss}, and begin evening 7."]
 }
 
 fn has_begun_evening_7(tab: BrowserTab) -> Bool {
-  question(tab).is_empty()
-    and tally(tab) == ["Table 1 of 8", "0 teeth"]
-    and tab.stored(:local, "game") == json.encode(Game(7))
+  question(tab).is_empty() and tally(tab) == ["Table 1 of 8", "0 teeth"] and is_saved(tab, Game(7))
 }
 
 test "a link asks about 59 teeth after the eighth shot, which can then buy two more tables" {
