@@ -1,4 +1,4 @@
-import test_tabs { css, open_tab, wait }
+import test_tabs { css, open_tab }
 import ./helpers { open_game }
 import ./rules/events { Ball }
 import ./rules/samples { layout_for }
@@ -32,17 +32,6 @@ test "the rules can be read while aiming, and the cue's keys do nothing meanwhil
   expect not tab.is_visible("The small print") and tab.is_visible("Shoot")
   tab.press_in(css("#billiards"), "s")
   expect not tab.is_visible("Shoot")
-}
-
-test "every stage fits a phone" {
-  tab = open_game()
-  tab.resize(360, 740)
-  for step in ["before…", "Add", "Shake on it", "Shoot", "Evening 1"] {
-    tab.click(step)
-    wait(6s)
-    expect not tab.overflows_horizontally(css("html"))
-    expect not tab.overflows_horizontally(css(".slip"))
-  }
 }
 
 test "random clicks and keys never break the page" {

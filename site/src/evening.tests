@@ -1,5 +1,5 @@
 import test_tabs { css, role, wait }
-import ./helpers { open_game, open_saved, shake_on_mixed_claim, shoot, start_afresh, tally }
+import ./helpers { open_game, open_saved, shake_on_mixed_claim, shoot, start_afresh }
 import ./rules/belongings { Belonging }
 import ./rules/played { after_winning }
 
@@ -40,25 +40,6 @@ test "the account waits for the balls to stop, and strikes out the clause that h
   tab.click("Evening 1")
   expect tab.texts(css(".rounds del")) == ["Nothing touches blue."]
   expect tab.texts(css(".rounds strong")) == ["0"]
-}
-
-test "an evening's number chooses its tables, and a bad number is refused" {
-  tab = open_saved(after_winning(2))
-  tab.click("Evening 1")
-  for bad in ["", "0", "10000", "soon"] {
-    tab.type("Number of the next evening", bad)
-    expect tab.is_disabled("Start afresh")
-  }
-
-  tab.type("Number of the next evening", "1")
-  tab.click("Start afresh")
-  tab.click("Lose it")
-  expect tally(tab) == ["Table 1 of 8", "0 teeth"]
-  expect tab.attribute(css(".ball.white"), "transform") == "translate(345.1 186.3)"
-
-  tab.click("Evening 1")
-  tab.click("Start afresh")
-  expect tab.attribute(css(".ball.white"), "transform") != "translate(345.1 186.3)"
 }
 
 test "a save with teeth that were never won is set aside" {

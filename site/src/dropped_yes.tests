@@ -3,7 +3,10 @@ import json
 import test_tabs { BrowserTab, css, wait }
 import ./helpers { is_saved, notices, open_game, open_saved, rehearse, say, start_afresh }
 import ./rules/game { Game }
-import ./rules/played { after_rehearsing, after_winning, evening_of_59_teeth, finished_games }
+import ./rules/played {
+  after_rehearsing, after_winning, evening_of_59_teeth, finished_games, white_drops,
+}
+import ./rules/shot { Shot }
 
 with test_tabs
 
@@ -90,4 +93,27 @@ test "whatever another tab has done, a yes loses just the game that it was about
     expect notices(tab) == if newest == asked { [] } else { [told] }
     tab.close()
   }
+}
+
+test "a yes is only for the game that was asked about, and not what another tab has made of it" {
+  var shaken = Game(1)
+  shaken.add_clause(white_drops)
+  shaken.shake()
+  var judged = copy shaken
+  judged.shoot(Shot { angle: 750, power: 25 })
+
+  tab = open_saved(shaken)
+  start_afresh(tab, 7)
+  newest = json.encode(judged)
+  tab.store(:local, "game", newest, is_heard: each(true, false))
+  tab.click("Lose it")
+  expect tab.stored(:local, "game") == newest and tab.texts(css(".tally strong")) == ["7 teeth"]
+}
+
+test "a yes to a link is dropped if another tab has played on meanwhile" {
+  first = open_saved(after_rehearsing([0]))
+  second = open_game(at: "/?evening=7")
+  rehearse(first, 10)
+  second.click("Lose it")
+  expect second.is_visible("Evening 1") and is_saved(second, after_rehearsing([0, 10]))
 }

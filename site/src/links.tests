@@ -1,25 +1,16 @@
-// A link takes the player to its evening, but never costs them their own unasked.
-import json
-import test_tabs { css, open_blank_tab, role, wait }
+// Which evening a link opens, and that it's followed only once. beginning.tests has what becomes of
+// the evening that the player had.
+import test_tabs { css, open_blank_tab, wait }
 import ./helpers {
   is_saved, notices, offer, open_game, open_saved, question, rehearse, say, shoot, start_afresh,
   tally, turn_to,
 }
 import ./rules/game { Game }
-import ./rules/played { after_rehearsing, after_winning, finished_games, red_drops, white_drops }
+import ./rules/played { after_winning }
 
 with test_tabs
 
 const refusal = "That link names no evening."
-
-// Evening 1 at each point where it's under way: a rehearsal, a handshake, a later table, and teeth
-// to spend after the last.
-fn games_under_way() -> List<Game> {
-  var shaken = Game(1)
-  shaken.add_clause(white_drops)
-  shaken.shake()
-  [after_rehearsing([0]), shaken, after_winning(1), after_winning(8)]
-}
 
 test "a link opens its evening at the first table, ready to play" {
   set_time_limit(120s)
@@ -76,54 +67,6 @@ test "a link that names no evening keeps the saved one, even if it isn't under w
   tab = open_saved(game, at: "/?evening=0")
   expect notices(tab) == [refusal] and question(tab).is_empty()
   expect tab.is_visible("Evening 52") and is_saved(tab, game)
-}
-
-test "a link asks before losing an evening that's under way, and Enter or Escape keeps it" {
-  game = games_under_way()[each(0..4)]
-  tab = open_saved(game, at: "/?evening=7")
-  expect question(tab) == [
-    "Lose evening 1?",
-    "You would lose its {game.teeth} teeth and 0 belongings, and begin evening 7.",
-  ]
-
-  tab.press(each("enter", "escape"))
-  expect question(tab).is_empty() and is_saved(tab, game)
-  tab.reload()
-  expect question(tab).is_empty() and tab.is_visible("Evening 1")
-}
-
-test "the question outlasts a reload, and a yes begins the link's evening" {
-  tab = open_saved(after_winning(1), at: "/?evening=7")
-  tab.reload()
-  tab.click("Lose it")
-  expect tab.is_visible("Evening 7") and is_saved(tab, Game(7)) and tab.address() == "/"
-}
-
-test "a yes to a link is dropped if another tab has played on meanwhile" {
-  first = open_saved(after_rehearsing([0]))
-  second = open_game(at: "/?evening=7")
-  rehearse(first, 10)
-  second.click("Lose it")
-  expect second.is_visible("Evening 1") and is_saved(second, after_rehearsing([0, 10]))
-}
-
-test "a link replaces at once an evening that hasn't begun or is finished, and shows the table" {
-  game = ([Game(52)] + finished_games())[each(0..3)]
-  tab = open_saved(game, at: "/?evening=7")
-  expect tab.is_visible("Evening 7") and is_saved(tab, Game(7))
-  expect not tab.is_visible(role(:dialog)) and question(tab).is_empty()
-}
-
-test "a link to the evening that the player has already leaves it as it is" {
-  set_time_limit(120s)
-  var drafted = Game(1)
-  drafted.add_clause(red_drops)
-  tab = open_game()
-  for game in [drafted] + games_under_way() + finished_games() {
-    tab.store(:local, "game", json.encode(game))
-    tab.visit("/?evening=1")
-    expect question(tab).is_empty() and is_saved(tab, game) and tab.address() == "/"
-  }
 }
 
 test "neither a reload nor the link in a second tab gives a rehearsal back" {

@@ -1,5 +1,6 @@
+// Which layout each window gets, and that the game can be played on phones and tablets.
 import test_tabs { BrowserTab, css, open_blank_tab, wait }
-import ./helpers { open_saved, say, shake_on_mixed_claim }
+import ./helpers { open_game, open_saved, say, shake_on_mixed_claim }
 import ./rules/played { after_winning }
 
 with test_tabs
@@ -16,6 +17,17 @@ fn open_phone(width: Int, height: Int) -> BrowserTab {
 fn is_in_sight(tab: BrowserTab, target: Str, window_height: Int) -> Bool {
   box = tab.bounding_box(target)
   box.y.round() >= 0.0 and (box.y + box.height).round() <= F64(window_height)
+}
+
+test "every stage fits a phone" {
+  tab = open_game()
+  tab.resize(360, 740)
+  for step in ["before…", "Add", "Shake on it", "Shoot", "Evening 1"] {
+    tab.click(step)
+    wait(6s)
+    expect not tab.overflows_horizontally(css("html"))
+    expect not tab.overflows_horizontally(css(".slip"))
+  }
 }
 
 test "on a phone that's held sideways, the whole table shows for the aim and the shot" {
