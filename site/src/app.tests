@@ -1,5 +1,5 @@
 import test_tabs { css, open_tab }
-import ./helpers { open_game }
+import ./helpers { caption, offer, open_game, rehearse, say, shoot }
 import ./rules/events { Ball }
 import ./rules/samples { layout_for }
 
@@ -39,4 +39,17 @@ test "random clicks and keys never break the page" {
   tab = open_game()
   tab.click("Say it")
   tab.run_random_steps(80)
+}
+
+test "the first table plays as README.md shows it" {
+  tab = open_game()
+  say(tab, "red", "touches blue")
+  expect offer(tab) == ["True in 32 of his 400 shots", "19 teeth"]
+  rehearse(tab, 380)
+  expect tab.name_of(css(".clauses .rehearsal-mark")) == "Held in rehearsal 1"
+  tab.click("Shake on it")
+  for _ in 0..2 { tab.click("+0.1°") }
+  shoot(tab)
+  expect caption(tab) == "Your real shot: 38.2°, 2.5 lengths"
+  expect offer(tab) == ["You told him truly", "+19 teeth"]
 }

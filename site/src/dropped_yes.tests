@@ -1,7 +1,7 @@
 // A yes loses only the evening that was asked about, and if it loses nothing, the page says why.
 import json
 import test_tabs { BrowserTab, css, wait }
-import ./helpers { is_saved, notices, open_game, open_saved, rehearse, say, start_afresh }
+import ./helpers { is_saved, notices, open_game, open_saved, question, rehearse, say, start_afresh }
 import ./rules/game { Game }
 import ./rules/played {
   after_rehearsing, after_winning, evening_of_59_teeth, finished_games, white_drops,
@@ -116,4 +116,33 @@ test "a yes to a link is dropped if another tab has played on meanwhile" {
   rehearse(first, 10)
   second.click("Lose it")
   expect second.is_visible("Evening 1") and is_saved(second, after_rehearsing([0, 10]))
+}
+
+test "the notice outlasts another link's question, and gives way to that link's answer" {
+  set_time_limit(120s)
+  first = open_game()
+  rehearse(first, 0)
+  second = open_question(true)
+  say(first, "red", "moves")
+  second.click("Lose it")
+  expect notices(second) == [news]
+
+  second.visit("/?evening=52")
+  expect question(second).has("Lose evening 1?") and notices(second) == [news]
+  say(first, "blue", "moves")
+  expect notices(second).is_empty()
+  second.click("Lose it")
+  expect notices(second) == [news.replace("evening 7", "evening 52")]
+
+  second.visit("/?evening=52")
+  second.click("Lose it")
+  expect second.is_visible("Evening 52") and notices(second).is_empty()
+}
+
+test "a notice that an earlier release saved is still told" {
+  game = after_rehearsing([0])
+  tab = open_saved(game)
+  tab.store(:session, "dropped_yes", `{"not_begun":7,"kept":` + json.encode(game) + "}")
+  tab.reload()
+  expect notices(tab) == [news]
 }

@@ -1,7 +1,9 @@
 import test_tabs { css, role, wait }
-import ./helpers { open_game, open_saved, shake_on_mixed_claim, shoot, start_afresh }
+import ./helpers {
+  is_saved, open_game, open_saved, shake_on_mixed_claim, shoot, start_afresh, turn_to,
+}
 import ./rules/belongings { Belonging }
-import ./rules/played { after_winning }
+import ./rules/played { after_winning, evening_of_59_teeth }
 
 with test_tabs
 
@@ -90,4 +92,52 @@ test "a handshake from before the last purchase still gets its shot" {
   tab.click("Back to the table")
   shoot(tab)
   expect tab.is_visible("Say goodnight") and not tab.is_visible("Next table")
+}
+
+test "an evening played to its eighth shot is accounted for, and the watch reopens it" {
+  set_time_limit(120s)
+  tab = open_game()
+  turn_to(tab, 3286)
+  for dares in [3, 1, 1, 1, 1, 1, 1, 1] {
+    if tab.is_visible("Next table") { tab.click("Next table") }
+    for _ in 0..dares { tab.click("Say it") }
+    tab.click("Shake on it")
+    shoot(tab)
+  }
+
+  expect is_saved(tab, evening_of_59_teeth())
+  tab.click("Say goodnight")
+  expect tab.is_visible("The sun is up") and tab.count(css(".farewell")) == 1
+  expect tab.is_visible("0 of 6 things back, after 8 shots on evening 1.")
+  expect tab.texts(css(".rounds strong")) == ["53", "0", "0", "0", "0", "6", "0", "0"]
+
+  tab.click("Back to the table")
+  tab.click("Pocket watch: Pay 40 teeth")
+  tab.click("Evening 1")
+  expect tab.is_visible("The night is young") and tab.count(css(".farewell")) == 0
+  expect tab.is_visible("1 of 6 things back, after 8 shots on evening 1.")
+  tab.click("Back to the table")
+
+  tab.click("Next table")
+  expect tab.texts(css(".remark")) == ["Take your time. I once lay still for a month."]
+  for control in ["Say it", "Shake on it"] { tab.click(control) }
+  shoot(tab)
+  tab.click("Next table")
+  expect tab.texts(css(".remark"))[0].starts_with("The last table.")
+}
+
+test "the account of an evening that's won opens again at a reload, or a link that leaves it" {
+  tab = open_saved(after_winning(6))
+  for thing in Belonging.all { tab.click("{thing.label}: Pay {thing.ransom} teeth") }
+  tab.click("Back to the table")
+  expect not tab.is_visible(role(:dialog))
+  expect tab.texts(css(".remark"))
+    == ["An honest person, of all the luck. I shall be on soup for a month."]
+
+  tab.reload()
+  expect tab.is_visible("Everything is yours again")
+  for address in ["/?evening=1", "/?evening=0"] {
+    tab.visit(address)
+    expect tab.is_visible("Everything is yours again")
+  }
 }

@@ -177,3 +177,22 @@ test "any upright window up to 1024 pixels gives the table three quarters, and s
     }
   }
 }
+
+test "the layout changes at exactly these windows" {
+  tab = open_game()
+  for (width, height, expected) in [
+    (560, 400, 541.0),
+    (561, 400, 223.0),
+    (832, 832, 813.0),
+    (833, 833, 345.0),
+    (960, 600, 523.0),
+    (961, 600, 473.0),
+    (1024, 1025, 1005.0),
+    (1024, 1024, 536.0),
+    (1024, 1366, 1005.0),
+    (1025, 1366, 537.0),
+  ] {
+    tab.resize(width, height)
+    expect table_width(tab).round() == expected
+  }
+}

@@ -1,7 +1,8 @@
 // A save that can't be read gives way to evening 1, and the player has to be told.
 import json
 import test_tabs { css, wait }
-import ./helpers { notices, open_game, open_stored, start_afresh }
+import ./helpers { notices, open_game, open_saved, open_stored, question, start_afresh }
+import ./rules/game { Game }
 import ./rules/played { after_winning }
 
 with test_tabs
@@ -96,4 +97,42 @@ test "a link doesn't hide the loss, which is told until it's dismissed or a move
   tab.reload()
   expect tab.is_visible("Evening {evening}") and notices(tab).is_empty()
   expect tab.stored(:local, "game.unread") == "\{"
+}
+
+test "a link that names no evening is told of too, and Play on ends only the notice of the loss" {
+  refusal = "That link names no evening."
+  tab = open_stored("oops", at: "/?evening=0")
+  expect tab.is_visible("Evening 1") and notices(tab) == [refusal, lost]
+  tab.click("Play on")
+  expect notices(tab) == [refusal]
+  tab.reload()
+  expect notices(tab).is_empty()
+}
+
+test "a second tab tells of a loss under a link too, and a move there ends that in both" {
+  first = open_stored("oops", at: "/?evening=7")
+  second = open_game()
+  for tab in [first, second] {
+    expect tab.is_visible("Evening 7") and notices(tab) == [lost]
+  }
+
+  second.click("Add")
+  for tab in [first, second] { expect notices(tab).is_empty() }
+  first.reload()
+  expect notices(first).is_empty()
+}
+
+test "a second link doesn't hide the loss either" {
+  tab = open_stored("oops", at: "/?evening=7")
+  tab.visit("/?evening=52")
+  expect tab.is_visible("Evening 52") and question(tab).is_empty() and notices(tab) == [lost]
+  tab.reload()
+  expect tab.is_visible("Evening 52") and notices(tab) == [lost]
+}
+
+test "a loss that an earlier release saved under a link is still told" {
+  tab = open_saved(Game(7))
+  tab.store(:local, "lost_under_link", "true")
+  tab.reload()
+  expect notices(tab) == [lost]
 }

@@ -1,6 +1,6 @@
 // After the verdict the player may shoot as often as they like, and none of it counts.
 import test_tabs { BrowserTab, css, wait }
-import ./helpers { caption, is_saved, offer, open_game, open_saved, say, shoot, turn_to }
+import ./helpers { caption, is_saved, offer, open_game, open_saved, say, shoot, tally, turn_to }
 import ./rules/clauses { Clause, Feat }
 import ./rules/played { after_rehearsing, after_winning }
 import ./rules/shot { Shot }
@@ -110,4 +110,26 @@ test "leaving the table ends a practice shot that's still rolling" {
   wait(1s)
   tab.click("Next table")
   expect caption(tab) == "Lining up" and tab.count(css(".trails")) == 0
+}
+
+test "the next table keeps the cue where practice left it, and the draft" {
+  set_time_limit(120s)
+  tab = open_game()
+  say(tab, "white", "is pocketed")
+  tab.click("Shake on it")
+  turn_to(tab, 750)
+  tab.type("Power", "30")
+  shoot(tab)
+  expect offer(tab) == ["You told him truly", "+7 teeth"]
+
+  tab.click("Practice")
+  turn_to(tab, 382)
+  tab.click("Practice shot")
+  wait(1s)
+  expect caption(tab) == "Practice shot: 38.2°, 3.0 lengths" and tab.is_visible("Pause")
+  tab.click("Next table")
+  expect tally(tab) == ["Table 2 of 8", "7 teeth"]
+  expect tab.texts(css(".direction output")) == ["38.2°"] and tab.value("Power") == "30"
+  expect tab.texts(css(".draft .sentence")) == ["White is pocketed"]
+  expect tab.texts(css(".draft small")) == ["Wouldn’t raise his offer."]
 }

@@ -186,3 +186,20 @@ test "from any moment of any kind of shot, one press of Replay sets a ball rolli
   tab.click("Practice shot")
   replay_from_everywhere(tab, spots)
 }
+
+test "picking a rehearsal as it's replayed begins it again, and turning the cue clears it away" {
+  tab = open_game()
+  spots = places(tab)
+  rehearse(tab, 382)
+  tab.click("Replay")
+  wait(2s)
+  expect tab.count(css(".event-number")) > 0
+  tab.click("Replay rehearsal 1: 38.2°, 2.5 lengths")
+  expect places(tab) == spots and tab.count(css(".event-number")) == 0
+  wait(1s)
+  expect places(tab) != spots and tab.is_visible("Pause")
+
+  tab.click("+1°")
+  expect caption(tab) == "Lining up" and tab.count(css(".trails, .events")) == 0
+  expect tab.texts(css(".direction output")) == ["39.2°"] and tab.is_visible("2 rehearsals left")
+}
