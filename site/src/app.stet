@@ -1,10 +1,13 @@
 import icons { Icon }
 import site
 import widgets/dialog
+import widgets/toasts
 import ./rules/game { Game }
 import ./rules/links
 import ./state/copying { BrowserCopier, Copier }
+import ./state/notices
 import ./state/playback
+import ./state/save
 import ./state/session
 import ./state/sound
 import ./views/aiming { Aiming }
@@ -13,8 +16,7 @@ import ./views/billiards { Billiards }
 import ./views/caption { Caption }
 import ./views/crocodile { Crocodile }
 import ./views/help { Help }
-import ./views/kept_evening { KeptEvening }
-import ./views/lost_save { LostSave }
+import ./views/notice_toasts { NoticeToasts }
 import ./views/reckoning { Reckoning }
 import ./views/rehearsals { RehearsalRecord }
 import ./views/shelf { Shelf }
@@ -33,7 +35,7 @@ claim before session.begin(_, replaced) {
 }
 
 // Only a yes that began nothing is told so.
-claim before session.tell_not_begun(number) {
+claim before notices.tell_of_dropped_yes(number) {
   dialog.confirm returned true and session.begin(number, _) returned false
 }
 
@@ -45,6 +47,9 @@ claim before session.begin(number, replaced) {
 }
 
 claim never uses Game.new except [session.begin]
+
+// Nothing goes around the session's moves to change the saved game.
+claim never uses save.change except [session.make]
 
 // The page is silent while the sound is off, since `play` asks first and nothing can go around it.
 claim never uses sound.knock except [sound.play]
@@ -74,9 +79,9 @@ view Page() {
     </div>
     <div class="dealings"><Speech/><Slip/><RehearsalRecord/></div>
     <Reckoning/>
-    <LostSave/>
-    <KeptEvening/>
+    <NoticeToasts/>
     <Arrival/>
+    <toasts.ToastList/>
     <dialog.ConfirmDialog/>
   </main>
 }

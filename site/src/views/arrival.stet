@@ -3,6 +3,7 @@ import widgets/toasts
 import ../rules/game { Evening }
 import ../rules/links { evening_named }
 import ../state/address
+import ../state/notices
 import ../state/session
 import ./reckoning
 
@@ -21,7 +22,5 @@ pub view Arrival() {
 fn go_to(evening: Evening) {
   own = copy session.game
   if evening == own.evening { return }
-  was_save_lost = session.is_save_lost
-  await reckoning.begin(evening, own)
-  if was_save_lost { session.keep_telling_of_loss() }
+  await notices.without_hiding_lost_save(() => await reckoning.begin(evening, own))
 }

@@ -4,6 +4,7 @@ import ../rules/banter { farewell }
 import ../rules/belongings { Belonging }
 import ../rules/game { Evening, Game, Round, last_evening }
 import ../rules/wording { capitalized, clause_text, teeth_text }
+import ../state/notices
 import ../state/session
 import ./final_button { FinalButton }
 import ./invitation { Invitation }
@@ -37,7 +38,7 @@ pub fn begin(number: Evening, replaced: Game) {
   is_asked = replaced.is_under_way()
   if is_asked and not await agrees_to_lose(replaced, number) { return }
   is_begun = session.begin(number, replaced)
-  if is_asked and not is_begun { session.tell_not_begun(number) }
+  if is_asked and not is_begun { notices.tell_of_dropped_yes(number) }
   @is_open = false
 }
 
