@@ -11,7 +11,7 @@ import ./state/save
 import ./state/session
 import ./state/sound
 import ./views/aiming { Aiming }
-import ./views/arrival { Arrival }
+import ./views/beginning { Arrival }
 import ./views/billiards { Billiards }
 import ./views/caption { Caption }
 import ./views/crocodile { Crocodile }
@@ -30,23 +30,23 @@ const config = site.Config { base: "./" }
 with Copier = BrowserCopier {}
 
 // No control, even one that's added later, replaces an evening that's under way without a yes.
-claim before session.begin(_, replaced) {
+claim before session.replace_evening(_, replaced) {
   not replaced.is_under_way() or dialog.confirm returned true
 }
 
 // Only a yes that began nothing is told so.
 claim before notices.tell_of_dropped_yes(number) {
-  dialog.confirm returned true and session.begin(number, _) returned false
+  dialog.confirm returned true and session.replace_evening(number, _) returned false
 }
 
 // A new evening is the one that was typed, or the one that a link names. A link never begins the
 // player's own again, so however often it's opened, it gives back no rehearsal or shot.
-claim before session.begin(number, replaced) {
+claim before session.replace_evening(number, replaced) {
   reckoning.typed_evening returned some(number)
     or (links.evening_named returned some(number) and number != replaced.evening)
 }
 
-claim never uses Game.new except [session.begin]
+claim never uses Game.new except [session.replace_evening]
 
 // Nothing goes around the session's moves to change the saved game.
 claim never uses save.change except [session.make]

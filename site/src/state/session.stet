@@ -68,9 +68,10 @@ pub fn shoot(shot: Shot) -> Bool { make(it => it.shoot(shot)) }
 pub fn next_table() { make(it => it.next_table()) }
 pub fn buy(thing: Belonging) { make(it => it.buy(thing)) }
 
-// Another tab may have played on since the player agreed to lose this game, and then it's kept,
-// and the result is false.
-pub fn begin(number: Evening, replaced: Game) -> Bool {
+// Another tab may have played on since the player agreed to lose `replaced`, and then the game is
+// kept, and the result is false. This checks for the moves that this tab has heard of, and `make`
+// for those that it hasn't.
+pub fn replace_evening(number: Evening, replaced: Game) -> Bool {
   is_unchanged = @game == replaced
-  make(it => if it == replaced { it = Game(number) }) and is_unchanged
+  make(it => if is_unchanged { it = Game(number) }) and is_unchanged
 }

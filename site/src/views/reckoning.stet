@@ -1,11 +1,11 @@
-// The account of the evening, which is also where another is begun.
+// The account of the evening, which has the field and the button for starting afresh.
 import widgets/dialog { Dialog }
 import ../rules/banter { farewell }
 import ../rules/belongings { Belonging }
-import ../rules/game { Evening, Game, Round, last_evening }
-import ../rules/wording { capitalized, clause_text, teeth_text }
-import ../state/notices
+import ../rules/game { Evening, Round, last_evening }
+import ../rules/wording { capitalized, clause_text }
 import ../state/session
+import ./beginning
 import ./final_button { FinalButton }
 import ./invitation { Invitation }
 import ./pictures { Picture }
@@ -18,8 +18,9 @@ pub fn open() {
   @is_open = true
 }
 
+// A win that a link replaces as the page opens isn't celebrated.
 task celebrate {
-  run while session.game.is_won()
+  run while beginning.has_arrived and session.game.is_won()
 
   open()
 }
@@ -28,30 +29,11 @@ action start_afresh() {
   skip if running
 
   number = typed_evening() else return
-  await begin(number, copy session.game)
+  if await beginning.begin(number, copy session.game) { @is_open = false }
 }
 
 // This is a function so that a claim in app.stet can tell a typed number from a link's.
 fn typed_evening() -> Evening? { @next_evening }
-
-pub fn begin(number: Evening, replaced: Game) {
-  is_asked = replaced.is_under_way()
-  if is_asked and not await agrees_to_lose(replaced, number) { return }
-  is_begun = session.begin(number, replaced)
-  if is_asked and not is_begun { notices.tell_of_dropped_yes(number) }
-  @is_open = false
-}
-
-fn agrees_to_lose(game: Game, next: Evening) -> Bool {
-  things = game.returned.size.with_noun("belonging", "belongings")
-  await dialog.confirm(
-    "Lose evening {game.evening}?",
-    detail: "You would lose its {teeth_text(game.teeth)} and {things}, and begin evening {next}.",
-    accept: "Lose it",
-    decline: "Keep it",
-    is_destructive: true,
-  )
-}
 
 live heading = if session.game.is_won() {
   "Everything is yours again"
