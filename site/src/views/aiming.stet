@@ -5,6 +5,7 @@ import ../rules/vector { Vector }
 import ../state/aim
 import ../state/playback
 import ../state/session
+import ../state/strokes
 import ./final_button { FinalButton }
 import ./rehearsals { RehearsalList }
 
@@ -29,18 +30,18 @@ pub const heard_keys: List<Command<CueMove>> = cue_keys + shifted_keys
 
 // Any change of aim clears away the shot that's on show.
 pub fn move_cue(move: CueMove) {
-  if not playback.can_aim { return }
+  if not aim.can_change { return }
   if move is :turn(_) | :power(_) { playback.line_up() }
   match move {
     :turn(degrees) => aim.turn(degrees)
     :power(change) => aim.set_power(aim.shot.power + change)
-    :rehearse => playback.rehearse()
-    :shoot => if playback.is_practicing { playback.practice() } else { playback.shoot() }
+    :rehearse => strokes.rehearse()
+    :shoot => if aim.is_practicing { strokes.practice() } else { strokes.shoot() }
   }
 }
 
 pub fn point_cue(target: Vector) {
-  if not playback.can_aim { return }
+  if not aim.can_change { return }
   playback.line_up()
   aim.point_at(target)
 }
@@ -51,13 +52,19 @@ pub fn focus_cue() {
   Window.scroll_into_view("cue-panel")
 }
 
+// Clears away the shot on show, so that the player can line up another.
+pub fn take_up_cue() {
+  playback.line_up()
+  focus_cue()
+}
+
 pub view Aiming() {
-  if not playback.has_cue { return }
+  if not aim.has_cue { return }
   <fieldset
     id="cue-panel"
     class="paper light cue-panel"
     aria-label="The cue"
-    disabled={not playback.can_aim}
+    disabled={not aim.can_change}
   >
     <Direction/>
     <Power/>
@@ -65,10 +72,10 @@ pub view Aiming() {
       match session.game.stage {
         :bargaining => <Rehearse/>
         :aiming(_) => <Shoot/>
-        :judged => <FinalButton on.press={playback.practice()}>"Practice shot"</FinalButton>
+        :judged => <FinalButton on.press={strokes.practice()}>"Practice shot"</FinalButton>
       }
     </div>
-    if not playback.is_practicing { <RehearsalList/> }
+    if not aim.is_practicing { <RehearsalList/> }
   </fieldset>
 }
 
@@ -80,7 +87,7 @@ fn strike(move: CueMove) {
 }
 
 view Rehearse() {
-  <FinalButton disabled={not playback.can_rehearse} on.press={strike(:rehearse)}>
+  <FinalButton disabled={not strokes.can_rehearse} on.press={strike(:rehearse)}>
     "Rehearse"
   </FinalButton>
   <small class="left">
@@ -89,9 +96,9 @@ view Rehearse() {
 }
 
 view Shoot() {
-  <FinalButton disabled={not playback.can_shoot} on.press={strike(:shoot)}>"Shoot"</FinalButton>
+  <FinalButton disabled={not strokes.can_shoot} on.press={strike(:shoot)}>"Shoot"</FinalButton>
   <small class="barred" role="status">
-    if playback.barred_by is some(index) { "Too near rehearsal {index + 1}" }
+    if strokes.barred_by is some(index) { "Too near rehearsal {index + 1}" }
   </small>
 }
 

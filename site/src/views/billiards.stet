@@ -2,6 +2,7 @@
 import widgets/shortcuts
 import ../rules/layout { table_length, table_width }
 import ../rules/vector { Vector }
+import ../state/aim
 import ../state/playback
 import ../state/session
 import ./aiming { heard_keys, move_cue, point_cue }
@@ -38,24 +39,24 @@ pub view Billiards() {
   }
 
   fn grab(event: PointerEvent) {
-    if not playback.has_cue or event.button != 0 { return }
+    if not aim.has_cue or event.button != 0 { return }
     @held_pointer = event.id
     point_cue(table_point(event))
   }
 
   <svg
     id="billiards"
-    class.aiming={playback.has_cue}
+    class.aiming={aim.has_cue}
     viewBox="{-rail} {-rail} {full_length} {full_width}"
-    role={if playback.has_cue { "application" } else { "img" }}
+    role={if aim.has_cue { "application" } else { "img" }}
     aria-label="The billiard table"
-    tabindex={if playback.has_cue { 0 } else { -1 }}
+    tabindex={if aim.has_cue { 0 } else { -1 }}
     on.pointerdown={grab(event)}
     on.pointermove={if @held_pointer == event.id { point_cue(table_point(event)) }}
     on.pointerup={@held_pointer = none}
     on.pointercancel={@held_pointer = none}
     on.keydown={
-      if playback.has_cue and @listener.press(event, heard_keys) is some(move) { move_cue(move) }
+      if aim.has_cue and @listener.press(event, heard_keys) is some(move) { move_cue(move) }
     }
   >
     <Furniture/>

@@ -1,9 +1,10 @@
 // The line under the table, which says which shot is on show.
 import ../rules/wording { shot_text }
+import ../state/aim
 import ../state/playback
 
 live title: Text = match playback.showing {
-  :cue => if playback.is_practicing { "Lining up a practice shot" } else { "Lining up" }
+  :cue => if aim.is_practicing { "Lining up a practice shot" } else { "Lining up" }
   :rehearsal(index) => "Rehearsal {index + 1}"
   :real => "Your real shot"
   :his => "His shot"

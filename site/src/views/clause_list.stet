@@ -2,8 +2,9 @@
 // how each rehearsal went, and from then on they are marked as the shot on show rolls.
 import icons { Icon }
 import ../rules/clauses { Clause }
-import ../rules/evidence { explain, explain_so_far, settled }
+import ../rules/evidence { explain, explain_so_far }
 import ../rules/wording { clause_text }
+import ../state/marks
 import ../state/playback
 import ../state/session
 import ./rehearsal_marks { RehearsalMarks }
@@ -17,17 +18,8 @@ pub view ClauseList() {
   </ol>
 }
 
-fn mark_for(clause: Clause) -> Bool? {
-  if not @is_judging { return none }
-  if playback.progress == 1.0 {
-    clause.holds(playback.events)
-  } else {
-    settled(clause, playback.events[..playback.seen])
-  }
-}
-
 fn explanation_for(clause: Clause) -> Text {
-  if playback.progress == 1.0 {
+  if playback.has_ended {
     explain(clause, playback.events)
   } else {
     explain_so_far(clause, playback.events[..playback.seen])
@@ -35,7 +27,7 @@ fn explanation_for(clause: Clause) -> Text {
 }
 
 view ClauseRow(clause: Clause) {
-  live mark = mark_for(clause)
+  live mark = if @is_judging { marks.in_shot_on_show(clause) } else { none }
 
   <li class.held={@mark == true} class.failed={@mark == false}>
     <p>

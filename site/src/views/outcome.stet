@@ -1,9 +1,10 @@
 // What the slip shows once the shot has been taken.
 import ../rules/game { Round }
 import ../rules/wording { teeth_text }
+import ../state/aim
 import ../state/playback
 import ../state/session
-import ./aiming { focus_cue }
+import ./aiming { take_up_cue }
 import ./final_button { FinalButton }
 import ./reckoning { Goodnight }
 import ./record { Record }
@@ -12,7 +13,7 @@ pub view Outcome(round: Round) {
   // The marks above are for the shot on show, so the verdict stands only under the real one.
   if playback.showing == :real {
     <Verdict round={round}/>
-  } else if playback.is_practicing {
+  } else if aim.is_practicing {
     <p class="hint">"Practice changes nothing, and isn’t saved."</p>
   } else {
     <p class="hint">"This is his shot, and not the one that was judged."</p>
@@ -27,23 +28,16 @@ pub view Outcome(round: Round) {
   }
 }
 
-fn begin_practice() {
-  playback.line_up()
-  focus_cue()
-}
-
 view OtherShots() {
   <div class="other-shots">
     if playback.showing != :real {
-      <button class="small" on.click={playback.show_real_shot()}>"Back to your shot"</button>
+      <button class="small" on.click={playback.show(:real)}>"Back to your shot"</button>
     }
     if playback.showing != :his and playback.his_shot is not none {
-      <button class="small" on.click={playback.show_his_shot()}>
-        "Watch him make it come true"
-      </button>
+      <button class="small" on.click={playback.show(:his)}>"Watch him make it come true"</button>
     }
-    if not playback.is_practicing {
-      <button class="small" on.click={begin_practice()}>"Practice"</button>
+    if not aim.is_practicing {
+      <button class="small" on.click={take_up_cue()}>"Practice"</button>
     }
   </div>
 }

@@ -1,7 +1,7 @@
 // A small tick or cross for each rehearsal, which says whether a clause held in it.
 import icons { Icon }
 import ../rules/clauses { Clause }
-import ../state/playback
+import ../state/marks
 import ../state/session
 
 pub view RehearsalMarks(clause: Clause) {
@@ -9,7 +9,7 @@ pub view RehearsalMarks(clause: Clause) {
   <span class="rehearsal-marks">
     <i aria-hidden="true">"Rehearsal"</i>
     for index in 0..session.game.rehearsals.size {
-      <Mark number={index + 1} holds={playback.rehearsal_mark(clause, index)}/>
+      <Mark number={index + 1} holds={marks.in_rehearsal(clause, index)}/>
     }
   </span>
 }

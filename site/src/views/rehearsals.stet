@@ -2,7 +2,8 @@
 import ../rules/wording { shot_text }
 import ../state/playback
 import ../state/session
-import ./aiming { focus_cue }
+import ../state/strokes
+import ./aiming { take_up_cue }
 import ./record { Record }
 
 pub view RehearsalList() {
@@ -14,7 +15,7 @@ pub view RehearsalList() {
           class="small"
           aria-label="Replay rehearsal {index + 1}: {shot_text(shot)}"
           aria-pressed={playback.showing == :rehearsal(index)}
-          on.click={playback.show_rehearsal(index)}
+          on.click={strokes.repeat_rehearsal(index)}
         >
           <b>{index + 1}</b>" {shot_text(shot)}"
         </button>
@@ -28,18 +29,13 @@ pub view RehearsalList() {
   </small>
 }
 
-fn go_on_aiming() {
-  playback.line_up()
-  focus_cue()
-}
-
 pub view RehearsalRecord() {
   :rehearsal(index) = playback.showing else return
 
   <section class="paper light rehearsal-record" aria-labelledby="rehearsal-heading">
     <header>
       <h2 id="rehearsal-heading">"In rehearsal {index + 1}…"</h2>
-      <button class="small" disabled={playback.is_first_roll} on.click={go_on_aiming()}>
+      <button class="small" disabled={playback.is_first_roll} on.click={take_up_cue()}>
         "Back to aiming"
       </button>
     </header>

@@ -1,6 +1,7 @@
 // The slip of paper that the claim is written on, with the controls for the present stage.
 import ../rules/samples { sample_count }
 import ../rules/wording { teeth_text }
+import ../state/aim
 import ../state/playback
 import ../state/session
 import ./aiming { focus_cue }
@@ -13,7 +14,7 @@ import ./reckoning { Goodnight }
 pub view Slip() {
   <section id="slip" class="paper light slip" aria-label="Your claim" tabindex="-1">
     <h2>
-      if playback.is_practicing {
+      if aim.is_practicing {
         "In practice…"
       } else if playback.showing == :his {
         "On one of his shots…"

@@ -2,6 +2,7 @@
 import ../rules/banter { remark }
 import ../rules/dares { Dare, dare_for }
 import ../rules/wording { clause_text, teeth_text }
+import ../state/aim
 import ../state/playback
 import ../state/session
 import ./sentence { Sentence }
@@ -22,7 +23,7 @@ pub view Speech() {
     <p class="remark" role="status">
       if playback.is_in_suspense {
         "Hush. I’m counting…"
-      } else if playback.is_practicing {
+      } else if aim.is_practicing {
         "Practice all you like. My verdict stands, and I’m not paying for these."
       } else if playback.showing == :his {
         "Now here is one of mine. Watch closely, and see how it’s done."
