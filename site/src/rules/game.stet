@@ -255,18 +255,14 @@ pub fn Game.price(self) -> Price {
 }
 
 pub fn Game.add_clause(edit self, clause: Clause) {
-  claim if old @stage != :bargaining { identical(self, old self) }
+  // While bargaining, he hears a clause unless the slip is full or it's there already.
+  spec is_full = old @clauses.size >= if old @returned.has(:notebook) { 5 } else { 3 }
+  spec is_heard = old @stage == :bargaining and not is_full and not old @clauses.has(clause)
+  claim @clauses == if is_heard { old @clauses + [clause] } else { old @clauses }
 
   // The evening and the table stay as they were, and so the samples do too.
   claim identical(self, Game { ..old self, clauses: @clauses })
-  claim @clauses == old @clauses or @clauses == old @clauses + [clause]
-  claim if old @has_room() { @clauses.has(clause) }
   claim @price() >= old @price()
-
-  // He hears a clause unless the slip is full or it's there already.
-  spec is_full = old @clauses.size >= if old @returned.has(:notebook) { 5 } else { 3 }
-  spec is_new = not old @clauses.has(clause)
-  claim (@clauses != old @clauses) == (old @stage == :bargaining and not is_full and is_new)
 
   if @has_room() and not @clauses.has(clause) { @clauses.push(clause) }
 
@@ -319,18 +315,15 @@ pub fn Game.shake(edit self) {
 pub fn Game.shoot(edit self, shot: Shot) {
   spec events = physics.play(layout_for(old @evening, old @table_number), shot).events()
   spec is_clear = every rehearsal in old @rehearsals { not is_copy(shot, rehearsal) }
-  claim if old @stage is :aiming(agreed) and is_clear {
-    @teeth == old @teeth + (if all_hold(old @clauses, events) { agreed } else { 0 })
-      and @round()?.verdict == judge(old @clauses, events)
-  } else {
-    identical(self, old self)
-  }
 
   // The round keeps what was said, agreed and shot, since the replay and the account show those.
   claim if old @stage is :aiming(agreed) and is_clear {
     @round() == Round { clauses: @clauses, price: agreed, shot, verdict: judge(@clauses, events) }
       and @rounds[..@rounds.size - 1] == old @rounds
+      and @teeth == old @teeth + (if all_hold(@clauses, events) { agreed } else { 0 })
       and identical(self, Game { ..old self, stage: :judged, rounds: @rounds, teeth: @teeth })
+  } else {
+    identical(self, old self)
   }
 
   :aiming(price) = @stage else return
@@ -365,7 +358,6 @@ pub fn Game.next_table(edit self) {
 
 pub fn Game.buy(edit self, thing: Belonging) {
   claim identical(self, Game { ..old self, teeth: @teeth, returned: @returned })
-  claim if thing.ransom <= old @teeth { @has(thing) }
   claim if thing.ransom <= old @teeth and not old @returned.has(thing) {
     @returned == old @returned + [thing] and @teeth == old @teeth - thing.ransom
   } else {
