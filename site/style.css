@@ -72,8 +72,24 @@ dialog.paper { width: 38rem; max-width: calc(100vw - 1rem); }
 
 @keyframes pop { from { scale: 1.35; } }
 
-/* A narrow screen or an upright tablet has one column, and the table stays in sight while the slip scrolls under it. */
-@media (max-width: 52rem) and (orientation: portrait), (max-width: 1024px) and (aspect-ratio < 1), (max-width: 35rem) {
+/*
+ * There are three layouts, and a window's shape and width choose one. The rules above are for the
+ * two columns of a large window.
+ *
+ *   Shape     One column                         Sideways phone   Two columns
+ *   wide      up to 35rem                        up to 60rem      wider
+ *   square    up to 52rem                                         wider
+ *   upright   up to 52rem, or up to 1024px                        wider
+ *
+ * The limits in rem are about room for text, so they follow the reader's font size. Two columns
+ * leave too small a table within 52rem, and even a sideways phone's do within 35rem. The limit in
+ * pixels is the width of the largest upright tablets, which no font size changes.
+ */
+
+/* One column. */
+@media (aspect-ratio > 1) and (width <= 35rem),
+  (aspect-ratio: 1) and (width <= 52rem),
+  (aspect-ratio < 1) and ((width <= 52rem) or (width <= 1024px)) {
   .page { display: flex; flex-direction: column; align-items: stretch; gap: 0; padding: 0.6rem; }
   .page > header { flex-wrap: wrap; justify-content: center; margin-bottom: 0.5rem; }
   .page > header h1 { width: 100%; text-align: center; }
@@ -82,17 +98,27 @@ dialog.paper { width: 38rem; max-width: calc(100vw - 1rem); }
   .rehearsal-record, .slip { margin-top: 0.4rem; }
   .slip { order: 1; }
   .shelf { order: 2; }
-}
 
-@media (max-width: 52rem) and (orientation: portrait), (max-width: 1024px) and (aspect-ratio < 1) {
-  :root { --stuck: calc(56vw + 1.7rem); scroll-padding-top: var(--stuck); }
-  .on-show { position: sticky; top: 0; z-index: 1; background: var(--night); }
-  /* That padding keeps other things from behind the table, and isn't for the table itself. */
-  .on-show, #billiards { scroll-margin-top: calc(-1 * var(--stuck)); box-shadow: none; }
+  /* The bubble is above him here, so its tail points down. With `.page`, these outrank speech.css. */
+  .page .speech { min-height: 6rem; margin-bottom: 0.4rem; }
+  .page .speech::before { inset: auto 2rem -11px auto; rotate: -45deg; }
+  .page .speech .remark { font-size: 1rem; }
+
+  /* The table stays in sight while the slip scrolls under it, except in a wide window, which it would fill. */
+  @media (aspect-ratio <= 1) {
+    /*
+     * --stuck is the height of what stays. The table is 884 by 484 with its rails, so at the window's
+     * width it's a little under 56vw high, and its caption is one line of 1.7rem (views/caption.css).
+     */
+    :root { --stuck: calc(56vw + 1.7rem); scroll-padding-top: var(--stuck); }
+    .on-show { position: sticky; top: 0; z-index: 1; background: var(--night); }
+    /* That padding keeps other things from behind the table, and isn't for the table itself. */
+    .on-show, #billiards { scroll-margin-top: calc(-1 * var(--stuck)); box-shadow: none; }
+  }
 }
 
 /* A phone that's held sideways has the table on the left, where it stays while the rest scrolls. */
-@media (35rem < width <= 60rem) and (orientation: landscape) {
+@media (aspect-ratio > 1) and (35rem < width <= 60rem) {
   .page {
     padding: 0.6rem;
     /* The table and its caption are never taller than the window. */

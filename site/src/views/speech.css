@@ -12,7 +12,7 @@
   line-height: 1.3;
 }
 
-/* The bubble's tail points at his snout. */
+/* The bubble's tail points at his snout. style.css turns it, and shrinks the bubble, for one column. */
 .speech::before {
   content: "";
   position: absolute;
@@ -33,9 +33,3 @@
 .dare p { flex: 1; font-size: 0.98rem; }
 .dare strong { color: var(--gold); white-space: nowrap; }
 .dare button { background: var(--gold); color: var(--night); font-weight: bold; }
-
-@media (max-width: 52rem) and (orientation: portrait), (max-width: 1024px) and (aspect-ratio < 1), (max-width: 35rem) {
-  .speech { min-height: 6rem; margin-bottom: 0.4rem; }
-  .speech::before { inset: auto 2rem -11px auto; rotate: -45deg; }
-  .remark, .remark:only-child { font-size: 1rem; }
-}
