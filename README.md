@@ -1,124 +1,130 @@
 # Tell the Crocodile First
 
-A crocodile has six of your things, and sells them back for teeth. You win teeth by telling him truly what your next billiard shot will do.
+This is a billiards game about foretelling your own shot. A crocodile has six of your things, and sells them back for teeth. You win teeth by telling him truly what your next shot will do, and the less likely your claim is, the more he pays.
 
-1. **Build a claim** from clauses, such as "red hits two cushions before blue moves" and "nothing touches green".
-2. **Bargain.** He has tried 400 random shots on the same table. Each one that fits your claim lights one of his scales and leaves its trails on the cloth, and the fewer there are, the more he offers. He makes counter-offers too. But he remembers the shots that he has paid for this evening, and offers nothing if one of them would have made your whole claim true.
-3. **Rehearse,** up to three times a table, before the handshake. Aim by dragging on the table, or with the arrow keys there (and Shift for a fine turn), and press "Rehearse" or R. Each clause, and the one that you're drafting, shows whether it held in each rehearsal.
-4. **Shake on it, and shoot once,** with "Shoot" or S. He chalks each direction that you rehearsed, and the real shot has to be at least 0.2° from all of them, whatever its power. Each clause is marked as the balls roll, and you can wind through the replay.
-5. **Practice** after the verdict, as often as you like and in any direction, until you leave the table. It changes nothing, and isn't saved.
-6. **Buy everything back** within eight tables. Four of the things help you play, and one of those adds two tables.
+## Running it
 
-A rehearsal is spent and saved as it's struck. It pays nothing, and changes no offer. Repeating its direction and power only replays it, and so does picking it from the list, which also sets the cue to it. Unused ones don't carry over, and there are none once the evening is over. Until the handshake the guide shows one event, even with the spectacles, and the compass shows nothing.
+Run this in the project's folder, and open the address that it prints. It needs node 22.15 or later.
 
-The line under the table says which shot is on show, with its direction and power: the real one, a rehearsal, practice or his. "Replay" plays it on from the moment on show, or from its stroke if no ball has anywhere left to roll.
+    stet run --watch
 
-The game is saved in the browser. If the save can't be read, the page begins evening 1, or a link's evening, and says so, until you dismiss that or make a move.
+A new browser begins at the first table of evening 1, which you can win like this:
 
-Evenings are numbered, and the same number gives a friend the same tables. "Start afresh" asks first if the evening is under way, which means that it has had a rehearsal, a handshake or a shot, and either isn't over or has teeth enough for something that he still has. Once everything is back, or the tables have run out and nothing is affordable, it begins at once. The question opens on "Keep it", so to lose the evening you have to click "Lose it" or move the focus there. If another tab has changed the evening since the question, a yes keeps it. The tab that asked then says so, and names the evening that wasn't begun, until you dismiss that or make a move in any tab.
+1. On the slip, choose the red ball, "touches blue" and "happens", and press "Add". That claim fits 32 of his 400 shots, and he offers 19 teeth.
+2. Turn the cue to 38.0° by dragging on the table, or with the buttons under it. Leave the power at 2.5 lengths, and press "Rehearse". Red touches blue, so your clause gets a tick.
+3. Press "Shake on it". He won't pay for a copy of a rehearsal, so press "+0.1°" twice to reach 38.2°.
+4. Press "Shoot", and the 19 teeth are yours.
 
-"Copy a link", in the evening's account, copies the page's own address, ending in `?evening=7` while you're playing evening 7. The page says whether the browser copied it, and the account shows the link too. It carries only the number, so a friend who opens it gets your tables and nothing of your game. If its number isn't a whole number from 1 to 9999, the page opens as it would at its plain address, and says that the link names no evening. Anything else after the question mark is ignored.
+While the table has the focus, the arrow keys aim, Shift makes a turn fine, R rehearses and S shoots.
 
-    stet run --watch    # serves the page, and prints its address
-    stet test
-    stet prove
-    stet build          # writes the site, which works at the top of a site or in any folder
+`stet build` writes the site, which works at the top of a site or in any folder. `stet prove` proves the claims, and `stet test` runs the tests, some of them in Chromium.
 
-Stet's pages are experimental. This one has been tried only in Chromium.
+`stet test --scripts` also runs test/folders.mjs, and gives it the built site's folder in `SITE`. That script needs `node` on the PATH, and Chromium, either on the PATH as `chromium` or named by `CHROME_PATH`. It turns Chromium's sandbox off only for root or if `STET_NO_BROWSER_SANDBOX` is 1, and then prints a warning.
+
+## The rules
+
+### Claims
+
+- A claim has up to three different clauses, or five with the notebook. You can change it until the handshake.
+- It's judged only by the shot's ordered list of collisions, cushions and pocketings, and is upheld if every clause holds. Otherwise he names the first clause on the slip that failed, and the slip marks them all.
+- "A before B" needs A to happen. B may come later or never, and if one event completes both, the clause fails.
+- "Two cushions" means at least two, and the same cushion may count twice. "Red touches blue" is true whichever ran into the other. There are no fouls.
+
+### Offers
+
+- He has tried 400 random shots on your table. About three in four go at a random part of a random ball, and the rest go anywhere. Each one that fits your claim lights one of his scales, and leaves its trails on the cloth.
+- For a claim that fits n of them, he offers 2 × (400 − n) / (n + 8) teeth, rounded up. He'll take one that's impossible, after a warning.
+- He has *seen* a claim if all its clauses are true of one shot that he paid you for this evening. However it's worded, he offers nothing for it, makes no deal, and names the earliest such table.
+- His counter-offer adds one clause, which raises the price of a claim that still fits at least one of his shots. Counter-offers can run out once he has paid for many shots.
+
+### Rehearsals
+
+- You have three at each table, before the handshake. Unused ones don't carry over, and there are none once the evening is over.
+- A rehearsal is spent as it's struck. It pays nothing, and changes no offer. Each clause, and the one that you're drafting, shows whether it held in each rehearsal.
+- Repeating its direction and power only replays it. So does picking it from the list, which also sets the cue to it.
+- While it rolls for the first time, the cue and "Shake on it" wait. Its last moment stays on show until you move the cue or press "Back to aiming".
+- He chalks each direction that you rehearse, and explains that at each table's first rehearsal. The real shot has to be at least 0.2° from all of them, whatever its power, and a refusal names the earliest that's too near. The chalk and the rehearsals' marks go at the real shot.
+
+### Shots
+
+- The handshake fixes the claim and its price, and you get one real shot. It pays that price if the claim is upheld, and otherwise nothing.
+- The balls have no spin, and slow in proportion to their speed. The softest shot rolls a table's length.
+- As the balls roll, a clause is marked once anything that it names has happened, and nothing is given away early. After a failed claim, you can ask to watch one of his shots that made it true.
+- After the verdict the cue stays away until you press "Practice". You can then shoot in any direction, with S too, as often as you like until you leave the table. Practice changes nothing, and isn't saved.
+- The line under the table says which shot is on show, with its direction and power: the real one, a rehearsal, practice or his. You can wind through it. "Replay" plays it on from the moment on show, or from its stroke if no ball has anywhere left to roll.
+
+### The evening
+
+- Evenings are numbered from 1 to 9999, and the same number gives the same tables. The evening's account keeps each table's claim, price, shot and verdict.
+- You can buy back whatever you can afford, and four of the things help you play. The spectacles and the compass work only after the handshake, and in practice. Until then the guide shows one event, and the compass shows nothing.
+- The evening is over when you have everything back, or have shot at eight tables, or ten with the watch. There's then no new deal or table, though a handshake that you've already made still gets its shot. You can still spend your teeth, and buying the watch after the eighth shot reopens the evening.
+
+### Links and "Start afresh"
+
+- "Start afresh", in the account, begins the evening whose number you type. A link that ends in `?evening=7` does the same for evening 7. But a link to the evening that you have already leaves it as it is, even if it's over.
+- Both ask first if your evening is *under way*. That means that it has had a rehearsal, a handshake or a shot, and either isn't over or has teeth enough for something that he still has. Otherwise they begin at once.
+- The question opens on "Keep it", so to lose the evening you have to click "Lose it" or move the focus there.
+- If another tab has changed the evening since the question, a yes is dropped, and the evening is kept. The tab that asked says so, and names the evening that wasn't begun, until you dismiss that or make a move in any tab. A reload doesn't end that notice.
+- "Copy a link", in the account, copies the page's own address with your evening's number, and nothing else of your game. The page says whether the browser copied it, and the account shows the link too.
+- A link's number is written in digits alone. If there are several, the first counts, and anything else after the question mark is ignored. If the number is no evening's, the page opens as it would at its plain address, and says so.
+- Once a link has been followed, declined or refused, the address goes back to the plain one, so a reload never follows it again.
+
+### Saving
+
+- Every move is saved in the browser, so a reload or a second tab has the same game. If a tab has missed another's moves, a press there brings it up to date and does nothing else.
+- An earlier release's save still loads and keeps its handshake, even one that he would now refuse.
+- If the save can't be read, the page begins evening 1, or a link's evening. It says so until you dismiss that or make a move, even after a reload or another link. A tab that had already read the save plays on with its own copy.
+
+## What is proved
+
+- **Claims are judged as the rules say,** for his shots and yours, and a failed one names its first false clause. The judge is checked against a separate definition of each kind of clause.
+- **Adding a clause never lowers the offer,** or changes the table or his shots. He hears any clause that the rules allow.
+- **He makes no deal on a claim that he has seen,** and names the right table. Any other is priced by the formula, so a rarer one never pays less.
+- A counter-offer adds a new clause at the real price, and is never for a claim that he has seen. The rest of its rule is checked each time he makes one.
+- **No table gets a fourth rehearsal, or a late one.** Only a new shot spends one, no move gives one back, and it changes nothing else. Its marks are the judge's, and are missing only during its first roll.
+- **A real shot is refused just when it's too near his chalk,** and the refusal names the right rehearsal.
+- **Each table gets one shot, paid on the agreed terms.** Its replay has the events that were judged, and a clause that's settled stays so.
+- No move changes a past round, a purchase or the evening's number. Every tooth that you've won is in your hand or was spent. You can buy what you can afford, at its price, and never twice or on credit. The evening ends just when the rules say.
+- **An evening that's under way is replaced only after a yes to some question.** One that's begun and not won is under way while any move could change it. Only a yes raises the notice of a dropped one.
+- A link asks only for the evening that it names, and never your own. A copied one is the plain address and the number. Each number from 1 to 9999 names its own evening, and no other whole number names any.
+- Practice and copying a link never touch the save, and no sound starts while the sound is off.
+- The page works from the game's own table, shots and offer.
+
+## What is only tested
+
+The proofs take the physics' list of events as given, trust a loaded save's prices and verdicts, and say nothing of code that crashes or never finishes. Those about the page rest on Stet's experimental model of one. New code in state/save.stet or state/session.stet could overwrite the save, and in state/sound.stet could ignore the sound switch.
+
+How the sounds sound isn't checked at all. The other rules are only tested, and so are these things:
+
+- In generated shots, nothing jumps or passes through anything, each event is a real contact, in order, and no shot is cut short. A collision keeps energy and momentum, and a colored ball "moves" just when it leaves its spot.
+- All 99,990 tables are laid out and checked, 30 are tried for how he aims, and three are pinned with his shots, since saves rely on them.
+- The English is right, and no two clauses read the same.
+- He usually has a counter-offer. Those and the draft's quote take account of the shots that he has paid for.
+- The page draws and says the right things, and each control makes the right move, once even at a double click. The verdict stands only under the real shot.
+- Every page test checks that a shot which is playing has a ball to roll, and that a handshake is at the claim's full price. That's the formula's price, whether or not he has seen the claim.
+- The table is in view while a shot rolls on a phone, held either way, and in an upright window up to 1024 pixels across. In such a window it takes at least three quarters of the width.
+- The question is about the game that's replaced, and Enter, Escape or a double click keeps that. The notice of a dropped yes comes just when a yes began nothing.
+- The page finds a link's number, begins that evening, and copies the right link, in a folder too. The browser that won't copy is a fake one.
+- Neither a reload nor a second tab gives a second shot or a fourth rehearsal.
 
 ## Limits
 
+- Stet's pages are experimental, and this one has been tried only in Chromium.
 - A reload keeps the deal and the rehearsals, but puts the cue back to 0° and its first power.
 - A save is checked as it loads, for its teeth, its limits and his chalk. But it isn't replayed, so a careful forgery loads.
 - The release before rehearsals drops them from a save that it writes, and their chalk with them.
 - A save that has been deleted, as by clearing the site's data, looks like a first visit.
-- A browser keeps one evening, so following a link gives up the one before. Going back to that by its own link starts it afresh, with its rehearsals.
-- The page looks for its files beside its address. So a folder's address needs its closing slash, which most hosts add.
-- In a browser that won't save, a reload goes back to evening 1, and not to the link's evening.
-
-## The rules that it keeps
-
-These are proved, within the limits that follow the list.
-
-Claims and offers:
-
-- **A claim is judged only by the ordered list of collisions, cushions and pocketings.** It's upheld exactly when every clause holds, by the same standard as his own shots. The judge is checked against a separate definition of "moves", "touches", "hits two cushions", "is pocketed" and "before".
-- **A failed claim names a clause that you said and that was false,** and it's the first such on the slip.
-- **Adding a clause never lowers the offer,** and leaves the table and his 400 shots as they were. Those shots are played on your table.
-- **He never makes a deal on a claim that he has seen,** however it's worded, and he offers nothing for it. He has *seen* a claim if all its clauses are true of one shot that he paid you for earlier this evening. The table that he names is the earliest such.
-- Any other claim is priced by the formula below, so a rarer one never pays less. It's worth nothing only if it came true in all of his shots, and 100 teeth only if it came true in none.
-- You can add a clause while bargaining, unless the slip is full or it's there already.
-- A counter-offer adds a new clause, quotes the real price, and is never for a claim that he has seen. It's also a raise, for a claim that came true in at least one of his shots. He checks those last two each time, and otherwise makes none.
-
-Rehearsals and shots:
-
-- **No table gets a fourth rehearsal, or one after its handshake** or once the evening is over. Each table begins with three. A new shot spends one, a repeat doesn't, and no move gives one back.
-- **A rehearsal changes nothing but the table's list of rehearsals,** so the offer, the verdicts and your teeth stay as they were.
-- A clause's mark for a rehearsal is what the judge would say of that shot. It can be missing only while that rehearsal rolls for the first time.
-- **No real shot is less than 0.2° from a rehearsal at its table,** around the circle and at any power. After a handshake, any other shot is allowed. A refusal names the earliest rehearsal that's too near.
-- The claim and the price can't change between the handshake and the shot, and each table gets one shot. It pays the agreed price if the claim is upheld, and otherwise nothing.
-- The replay of your real shot has the events that were judged. A clause is settled as soon as anything that it names has happened, and the rest of the shot can't change that.
-
-The evening:
-
-- The account keeps each table's clauses, price, shot and verdict. No move changes those, the evening's number or a purchase.
-- Every tooth that you've won is in your hand or was spent. You can buy whatever you can afford, at its price, and you never owe any teeth or buy a thing twice.
-- The evening is over exactly when you have everything back, or have shot at eight tables, or ten with the watch. There's then no new deal or table, though a handshake that you've already made still gets its shot. You can still spend your teeth, and buying the watch after the eighth shot reopens the evening.
-- "Start afresh" or a link needs a yes before it replaces an evening that's under way. **An evening that you've begun and haven't won is under way for as long as any move could change it,** even a purchase after the last table. It's proved that some question was answered yes. That it was the right question, about the game that's replaced, is only tested.
-- Only a yes raises the notice that an evening was kept. That it's raised just when the yes began nothing is only tested.
-- A link never begins your own evening again, and begins only the one that it names. It's proved that a link asks for no other evening. That the page then begins the one that was asked for, as if you had typed its number, is only tested.
-- A copied link is the page's plain address and the evening's number, and nothing else. Each number from 1 to 9999 names its own evening, and no other whole number names any. Finding the address and the number in it, and refusing other text, are only tested.
-- **Taking a practice shot or copying a link never touches the save.**
-- The page starts no sound while the sound is off.
-
-The proofs stop here:
-
-- **They cover the game's moves, and not the page's controls.** That each button or key makes the right move and no other is only tested. So is all that the page draws and says, though the table, his shots and the offer that it works from are proved to be the game's own.
-- **They don't cover saving.** That a reload or a second tab has the same game, and so gives no second shot or fourth rehearsal, is only tested. A save that's loaded is trusted for its prices and verdicts, and new code in state/session.stet could overwrite it.
-- They take the physics' list of events as given, and say nothing of code that crashes or never finishes.
-- The proofs about the page, such as those of links, the replay and the sound, rest on Stet's experimental model of a page.
-- Only state/sound.stet may use the browser's audio, but a new function there could do so without checking that the sound is on.
-
-These are only tested:
-
-- The physics. On generated tables and shots, nothing jumps or passes through a ball, a cushion or a pocket, each listed event is a real contact, in order, and no shot is cut short. A collision keeps energy and momentum, and a colored ball "moves" just when it leaves its spot.
-- The tables. All 99,990 are laid out and checked, 30 are tried for how he aims, and three are pinned with their samples, since saved games rely on them.
-- The English for each clause, explanation and remark, and that no two clauses read the same.
-- That he usually has a counter-offer, though they can run out once he has paid for many shots. That the page hands the paid shots to his counter-offers and to the quote for a draft clause.
-- That his shot replaces yours only when you ask after a failed claim, and that it makes the claim true. That practice comes only after the verdict, that the page names the shot on show, and that the verdict stands only under the real one.
-- What the page draws and says, and its controls, including on later evenings and tables, and on phones held either way up, where the table is in view while a shot rolls. In an upright window up to 1024 pixels across, the table is in view then too, and takes at least three quarters of the width. A double click makes one move. While the balls roll, the slip and a rehearsal's marks tell only of events that have been shown. Every page test also checks that a handshake is at the price on show.
-- That one press of "Replay" sets a ball rolling, from any moment of any kind of shot. Every page test also checks that a shot which is playing has a ball to roll.
-- What the question before "Start afresh" says, that Enter, Escape and a double click keep the evening, and that a yes is dropped if another tab has moved since. That you're then told why, until you dismiss that or make a move, even after a reload.
-- That the link on show and on the clipboard is to the evening being played, what's said of copying it, and that a reload doesn't follow a link again. The browser that won't copy is a fake one.
-- That one build loads with its icon, follows a link and copies one, both at the top of a site and in folders. test/folders.mjs serves it to Chromium, as part of `stet test --scripts`.
-- That you're told of a save that can't be read, even when a link opens the page. A tab that had already read it plays on with its own copy.
-- Saving, including that an old save still loads and keeps its handshake, even one that he would now refuse, and that a reload or a second tab gives no second shot or fourth rehearsal. If a tab has missed another's moves, a press there brings it up to date and does nothing else. A browser that won't save loses the game at a reload, and starting an evening afresh gives its tables and their rehearsals again.
-
-How the sounds sound is neither proved nor tested.
-
-## Where the brief was silent
-
-- "A before B" needs A to happen. B may come later or never, and if one event completes both, the clause fails.
-- "Two cushions" means at least two, and the same cushion may count twice. "Red touches blue" is true whichever ran into the other. There are no fouls.
-- A claim has up to three clauses, or five with the notebook. He names the first that failed, and the slip marks them all.
-- For a claim that came true n times, he offers 2 × (400 − n) / (n + 8) teeth, rounded up. He'll take one that's impossible, after a warning.
-- Three things keep easy claims from paying too well. About three in four of his shots go at a random part of a random ball, and the rest go anywhere. The softest shot rolls a table's length. He won't pay twice for the same trick.
-- While a rehearsal rolls for the first time, the cue and "Shake on it" wait for it. Its last moment then stays on show until you move the cue or press "Back to aiming".
-- He explains his chalk at each table's first rehearsal. The chalk and the rehearsals' marks go at the real shot.
-- After the verdict the cue stays away until you press "Practice". S then takes a practice shot, and the spectacles and the compass work.
-- A link to another evening does what "Start afresh" does, so it asks first if yours is under way. A link to the evening that you have already leaves it as it is, even if it's over.
-- Once a link has been followed, declined or refused, the address goes back to the plain one. So a reload never follows it again.
-- A link's number is written in digits alone. If it has several numbers, the first counts.
-- The balls have no spin, and slow in proportion to their speed. So each contact is solved for directly, with no time steps.
+- A browser keeps one evening. Going back to an earlier one, by its link or its number, starts it afresh with all its rehearsals.
+- In a browser that won't save, a reload loses the game and goes back to evening 1, even after a link.
+- The page looks for its files beside its address, so a folder's address needs its closing slash, which most hosts add.
+- R does nothing in a Russian keyboard layout, where that key types "к". The "Rehearse" button works.
+- In a light high-contrast theme, the label of the chosen timing ("happens", "never happens" or "before…") is dark on dark blue, and can't be read.
 
 ## The code
 
-site/src/rules has the rules and their claims, with no vars or views. site/src/state has the saved game, the aim, the playback and the page's address, with the claims that tie them to the rules, and site/src/views draws them. The page tests are in site/src.
+- site/src/rules has the rules and their claims, with no vars or views. Its physics solves for each contact directly, with no time steps.
+- site/src/state has what the page knows, with the claims that tie it to the rules. Every move goes through its session.stet.
+- site/src/views draws the page. Its beginning.stet has what a link and "Start afresh" do, and site/style.css explains the layouts.
+- The page tests are in site/src, by subject, and share helpers.tests and rules/played.tests.
 
-It uses Stet's look, icons, dialog, toasts and shortcuts. It leaves out these parts:
-
-- data_table, since the events, the rehearsals and the rounds are short lists whose order is their meaning.
-- sortable, since the order of a claim's clauses doesn't change its price or its truth.
-- menus and combobox, since a plain select suits nine choices.
-- tabs, since picking a rehearsal replays it and moves the cue, and often none is picked.
-- tooltips, since each belonging's use is printed under it.
+The page uses Stet's look, icons, dialog, toasts and shortcuts. It leaves out data_table, since its lists are short and their order is their meaning, and sortable, since a claim's order doesn't change its price or truth. A plain select suits nine choices better than menus or combobox. It has no tabs, since picking a rehearsal replays it and often none is picked, and no tooltips, since each belonging's use is printed under it.
