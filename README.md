@@ -82,7 +82,7 @@ While the table has the focus, the arrow keys aim, Shift makes a turn fine, R re
 - **He makes no deal on a claim that he has seen,** and names the right table. Any other is priced by the formula, so a rarer one never pays less.
 - A counter-offer adds a new clause at the real price, and is never for a claim that he has seen. The rest of its rule is checked each time he makes one.
 - **No table gets a fourth rehearsal, or a late one.** Only a new shot spends one, no move gives one back, and it changes nothing else. Its marks are the judge's, and are missing only during its first roll.
-- **A real shot is refused just when it's too near his chalk,** and the refusal names the right rehearsal.
+- **After the handshake, a shot is refused just when it's too near his chalk,** and the refusal names the right rehearsal.
 - **Each table gets one shot, paid on the agreed terms.** Its replay has the events that were judged, and a clause that's settled stays so.
 - No move changes a past round, a purchase or the evening's number. Every tooth that you've won is in your hand or was spent. You can buy what you can afford, at its price, and never twice or on credit. The evening ends just when the rules say.
 - **An evening that's under way is replaced only after a yes to some question.** One that's begun and not won is under way while any move could change it. Only a yes raises the notice of a dropped one.

@@ -1,6 +1,7 @@
-// Steps for the page tests, and ways to read the page. On the first table of evening 1, white is at
-// (345.1, 186.3), red is at (552.8, 319.9), blue is at (77.6, 199.5) and green is at (440.9,
-// 103.9).
+// Steps for the page tests, and ways to read the page.
+//
+// On the first table of evening 1, white is at (345.1, 186.3), red is at (552.8, 319.9), blue is at
+// (77.6, 199.5) and green is at (440.9, 103.9).
 import json
 import test_tabs { BrowserTab, css, open_blank_tab, open_tab, wait }
 import ./rules/game { Evening, Game }
